@@ -1,0 +1,41 @@
+// The course list: which lessons there are, in what order, and which worksheets each requires.
+import json { Json }
+
+// A name becomes a file's name and an argument of the source command, so it can't lead to another
+// folder, be hidden or look like an option.
+pub type FileName = Text
+  where is_file_name(it),
+    "must be a file name of 1 to 255 bytes, with no slash, that doesn't begin with ., - or +"
+
+pub type Seconds = u32 where it > 0, "must be at least 1"
+
+pub data Lesson { file: FileName, seconds: Seconds, worksheets: List<FileName> = [] }
+
+pub data Course { lessons: List<Lesson> }
+  where Set.of(lessons.map(lesson => lesson.file)).size == lessons.size, "a lesson is listed twice"
+
+Course is Json
+
+const max_name_bytes = 255  // Linux's limit
+
+fn is_file_name(name: Str) -> Bool {
+  1 <= name.size <= max_name_bytes
+    and name[0] is not '.' | '-' | '+'
+    and not name.has('/')
+    and not name.char_list().any(char => char.is_unsafe_to_print())
+}
+
+// An unknown field is refused, since a misspelled "worksheets" would make a lesson look ready.
+pub fn parse(text: [u8]) -> Course { json.decode_strict<Course>(text) }
+
+// Lists each file once, in the order that study needs them: a lesson's worksheets, and then the
+// lesson.
+pub fn Course.files(self) -> List<FileName> {
+  var files = Set<FileName>()
+  for lesson in @lessons {
+    files.extend(lesson.worksheets)
+    files.add(lesson.file)
+  }
+
+  files.keys()
+}
