@@ -1,0 +1,59 @@
+import ./inventory { digest_of }
+import ./samples { holding, layout_of }
+
+const size = 20_000
+const stamp = Stamp { size, modified: FileTime.from_seconds(1_800_000_000, 5) }
+
+fn mark(index: Int) -> Mark { Mark { index, digest: digest_of("piece {index}") } }
+
+fn log_of(entries: [Entry]) -> Text {
+  var encoder = Encoder(), log = ""
+  for entry in entries { log.add(encoder.line(entry)) }
+  log
+}
+
+type SmallIndex = Int where 0 <= it <= 4
+
+test "a summary reads back" (pieces: List<SmallIndex>) {
+  inventory = holding(size, pieces.map(index => Int(index)))
+  var encoder = Encoder()
+  expect decode(encoder.summary(inventory, stamp)) == Record { inventory, stamp }
+}
+
+test "a piece is doubtful, and not present, until it's recorded as stored" {
+  before: List<Entry> = [:begun(layout_of(size)), :at_rest(stamp), :writing(mark(0))]
+  expect decode(log_of(before)) == Record { inventory: holding(size, []), doubtful: mark(0) }
+  expect decode(log_of(before + [:stored(mark(0)), :at_rest(stamp)]))
+    == Record { inventory: holding(size, [0]), stamp }
+}
+
+test "a log that's cut or damaged anywhere gives just the pieces before that line" {
+  log = log_of([:begun(layout_of(size)), :stored(mark(0)), :stored(mark(1)), :at_rest(stamp)])
+  for at in 0..log.size {
+    if log[at] == '\n' { continue }
+    whole_lines = log[..at].count("\n")
+    expected: Record? = if whole_lines == 0 {
+      none
+    } else {
+      Record { inventory: holding(size, List.filled_by(whole_lines - 1, index => index)) }
+    }
+
+    var damaged = copy log.bytes
+    damaged[at] ^= 1
+    expect decode(damaged) == expected
+    expect decode(log[..at]) == expected
+  }
+}
+
+test "lines from another revision's log aren't believed" {
+  var revised = layout_of(size)
+  revised.edition.revision = "r2"
+  earlier = log_of([:begun(layout_of(size)), :stored(mark(0))])
+  log = log_of([:begun(revised)]) + earlier.lines()[1]
+  expect decode(log) == Record { inventory: Inventory(revised) }
+}
+
+test "a piece that the file doesn't have ends the log" {
+  log = log_of([:begun(layout_of(size)), :stored(mark(each(-1, 5))), :stored(mark(0))])
+  expect decode(log) == Record { inventory: holding(size, []) }
+}
