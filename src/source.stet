@@ -1,0 +1,76 @@
+// Asks the learner's command for a range of a file.
+//
+//     PROGRAM FILE START LENGTH
+//
+// It prints the line "SIZE REVISION", and then the bytes of that revision that lie in the range.
+// Since the two come together, a revision can't slip in between asking for one and for the other.
+import exec
+import system { Setting }
+import ./course { FileName }
+import ./inventory { Edition }
+
+pub data Source { program: Setting, timeout: Duration }
+
+// Bytes that begin at `start` in one revision of a file.
+pub data Answer { edition: Edition, start: Int, bytes: List<u8> }
+
+pub type Failure =
+  | no_such_file     // asking again won't help
+  | no_answer(Text)  // it may, as after a tunnel
+
+// The command can't be started at all.
+pub data CannotRun { reason: Text }
+
+const no_such_file_code = 66  // EX_NOINPUT, from sysexits.h
+
+// Room for the first line, and for messages on standard error.
+const spare_bytes = 1 << 20
+
+// With a length of 0, this asks only which revision is current.
+pub fn Source.ask(self, file: FileName, start: Int, length: Int) -> Answer {
+  command: Command = "{@program} {exec.any_argument(file)} {start} {length}"
+
+  // As a tree, a script takes its own children with it when it times out or we're killed.
+  options = exec.Start { group: :tree(0s) }
+  run = exec.run(command, options, @timeout, length + spare_bytes) catch e {
+    if e.reason is :not_runnable | :needs_terminal | :file(:missing | :denied) {
+      fail CannotRun { reason: "{e}" }
+    }
+
+    fail Failure.no_answer("{e.reason}")
+  }
+
+  if run.code() == no_such_file_code { fail Failure.no_such_file }
+  output = run.output_if_ok() else fail Failure.no_answer(complaint(run))
+  parse(output, start, length)
+}
+
+fn complaint(run: exec.RunResult) -> Text {
+  messages = run.error.utf8_lossy()
+  last_line = messages.trim().lines().last() else return "exit code {run.code()}"
+  "exit code {run.code()}: {last_line}"
+}
+
+fn parse(output: [u8], start: Int, length: Int) -> Answer {
+  // An answer that was cut short, or that ran on, is never taken for the range.
+  claim if succeeds {
+    result.start == start
+      and result.bytes.size == max(min(start + length, result.edition.size) - start, 0)
+  }
+
+  bad_line = Failure.no_answer("its first line isn't SIZE REVISION")
+  (line, some(bytes)) = output.cut('\n') else fail bad_line
+  edition = parse_edition(line) else fail bad_line
+  expected = (edition.size - start).clamp(0, length)
+  if bytes.size != expected {
+    fail Failure.no_answer("it sent {bytes.size} bytes in place of {expected}")
+  }
+
+  Answer { edition, start, bytes }
+}
+
+fn parse_edition(line: [u8]) -> Edition? {
+  (digits, some(revision)) = (try line.utf8()).cut(' ') else return none
+  if revision.is_blank() { return none }
+  Edition { revision, size: try Size.of(try digits.parse_digits(10)) }
+}
