@@ -1,5 +1,5 @@
 // How much uninterrupted study the stored pieces allow.
-import ./course { Course, Lesson }
+import ./course { Course, FileName, Lesson }
 import ./inventory { Inventory }
 
 // What's stored of each file, by its name. A file that hasn't been started has no entry.
@@ -77,4 +77,41 @@ pub fn Stock.ready_minutes(self, course: Course) -> Int {
   claim result * 60 <= @ready_by_lesson(course.lessons).sum() < (result + 1) * 60
 
   @ready_by_lesson(course.lessons).sum() / 60
+}
+
+fn Stock.wants(self, file: Str, given_up: Set<Text>) -> Bool {
+  claim result == not (@has_every_byte(file) or given_up.has(file))
+
+  not @is_complete(file) and not given_up.has(file)
+}
+
+// Study stops in the last lesson that it reaches, or for want of the next one's worksheet.
+spec fn Stock.holds_up_study(self, lessons: [Lesson], file: Str) -> Bool {
+  not @has_every_byte(file) and any position, lesson in lessons {
+    (every earlier in lessons[..position] {
+      @has_worksheets(earlier) and @has_every_byte(earlier.file)
+    }) and (lesson.worksheets.has(file) or (lesson.file == file and @has_worksheets(lesson)))
+  }
+}
+
+// The file to fetch from next. No piece of a later file adds any time until this one is complete.
+pub fn Stock.next_file(self, lessons: [Lesson], given_up: Set<Text>) -> FileName? {
+  claim if result is some(file) { @wants(file, given_up) }
+  claim if result is some(file) and given_up.is_empty() { @holds_up_study(lessons, file) }
+  claim if result is none {
+    every lesson in lessons {
+      not @wants(lesson.file, given_up)
+        and every worksheet in lesson.worksheets { not @wants(worksheet, given_up) }
+    }
+  }
+
+  for lesson in lessons {
+    for worksheet in lesson.worksheets {
+      if @wants(worksheet, given_up) { return worksheet }
+    }
+
+    if @wants(lesson.file, given_up) { return lesson.file }
+  }
+
+  none
 }

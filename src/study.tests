@@ -1,3 +1,4 @@
+import ./inventory { digest_of }
 import ./samples { holding, piece_size }
 
 // Two lessons of ten minutes, each with a worksheet. Every file has two pieces.
@@ -52,4 +53,40 @@ test "the longest lesson in the largest file doesn't overflow" {
   beginning = holding(1 << 56, List.filled_by(5000, index => index))
   stock = Stock { files: Map.of_pairs([("one", beginning)]) }
   expect stock.playable_seconds(Lesson { file: "one", seconds: 0xffff_ffff }) == 1
+}
+
+test "a file that was given up is passed over" {
+  expect Stock {}.next_file(two_lessons.lessons, Set.of(["a", "one"])) == "b"
+  expect Stock {}.next_file(two_lessons.lessons, Set.of(["a", "one", "b", "two"])) is none
+}
+
+// Each bit of `pieces` stands for one of the eight pieces of `two_lessons`.
+fn stock_of(pieces: u8) -> Stock {
+  var stock = Stock {}
+  for position, file in ["two", "a", "b", "one"] {
+    held = [0, 1].filter(index => ((pieces >> (2 * position + index)) & 1) == 1)
+    stock.files[file] = holding(2 * piece_size, held)
+  }
+
+  stock
+}
+
+test "from any start, no other choice of as many pieces gives more minutes" {
+  minutes = List.filled_by(256, pieces => stock_of(u8(pieces)).ready_minutes(two_lessons))
+  for start in 0..256 {
+    var stock = stock_of(u8(start)), count = start.count_ones()
+    while stock.next_file(two_lessons.lessons, Set()) is some(file) {
+      edit stored = stock.files.get(file) else panic("every file is started")
+      stored.add(stored.first_gap, digest_of(""))
+      count += 1
+      ours = stock.ready_minutes(two_lessons)
+      for other in 0..256 {
+        if (other & start) == start and other.count_ones() == count {
+          expect minutes[other] <= ours
+        }
+      }
+    }
+
+    expect count == 8
+  }
 }
