@@ -1,5 +1,6 @@
 // Values that several modules' tests share.
 import ./inventory { Edition, Inventory, Layout, digest_of }
+import ./source { Answer }
 
 pub const piece_size = 4096
 
@@ -15,4 +16,19 @@ pub fn holding(size: Size, pieces: [Int]) -> Inventory {
   }
 
   inventory
+}
+
+// The contents of a file. No byte is zero, as a hole's are, and they differ by piece and by `seed`.
+pub fn contents(size: Size, seed: Int = 0) -> List<u8> {
+  List.filled_by(size, at => u8(1 + (at + 7 * seed) % 251))
+}
+
+// What the source answers when it's asked for a piece of `contents(size)`.
+pub fn piece_of(size: Size, index: Int) -> Answer {
+  range = layout_of(size).range_of(index)
+  Answer {
+    edition: layout_of(size).edition,
+    start: range.start,
+    bytes: contents(size)[range.start..range.end],
+  }
 }

@@ -1,0 +1,105 @@
+// Writes pieces into a sparse file, and records each once it's on disk.
+import io
+import ./inventory { Inventory, Layout, digest_of }
+import ./record { Encoder, Mark, Stamp }
+import ./shelf { Shelf }
+import ./source { Answer }
+
+// A file in partial/ that's ready for more pieces. Don't use it again after a failure.
+pub type Filling {
+  shelf: Shelf,
+  name: Text,
+  pub readonly layout: Layout,
+  encoder: Encoder,
+  stamp: Stamp,
+}
+
+// Starts a revision in a new file that's all one hole, so nothing of another revision is in it.
+pub fn Filling.begin(shelf: Shelf, name: Str, layout: Layout) -> Filling {
+  claim if succeeds { result.layout == layout }
+
+  // The old record goes first, or a crash could leave it describing the new file.
+  claim before io.create_new(_, _) {
+    any io.remove(removed, _) returned _ { removed == shelf.record(name) }
+  }
+
+  shelf.set_aside(name)
+  io.remove(shelf.record(name))
+  io.remove(shelf.partial(name))
+  io.create_new(shelf.partial(name), replacing: none).resize(layout.edition.size)
+  Filling.resume(shelf, name, Inventory(layout))
+}
+
+// Carries on with a file that's known to hold the inventory's pieces.
+pub fn Filling.resume(shelf: Shelf, name: Str, inventory: Inventory) -> Filling {
+  claim if succeeds { result.layout == inventory.layout }
+
+  (encoder, stamp) = renew_record(shelf, name, shelf.partial(name), inventory)
+  Filling { shelf, name, layout: inventory.layout, encoder, stamp }
+}
+
+// Replaces a file's record. An earlier run's log is never added to, since its end may be torn, or
+// may read back and yet not be on disk.
+pub fn renew_record(shelf: Shelf, name: Str, path: Path, inventory: Inventory) -> (Encoder, Stamp) {
+  claim before io.save(_, _, _) {
+    any io.File.sync(synced) returned _ { synced.name == path.display() }
+  }
+
+  file = io.open(path)
+  file.sync()
+  io.sync_parent(path)
+  stamp = Stamp.of(file.stat())
+  var encoder = Encoder()
+  io.save(shelf.record(name), encoder.summary(inventory, stamp))
+  (encoder, stamp)
+}
+
+// Returns the mark to add to the inventory, or none if the answer isn't one of this file's pieces.
+// An answer from another revision never is.
+pub fn Filling.store(edit self, answer: Answer) -> Mark? {
+  claim @layout == old @layout
+  claim if succeeds and result is some(mark) { @layout.has_piece(mark.index) }
+  claim before io.File.write_at(_, at, bytes) {
+    answer.edition == old @layout.edition and at == answer.start and bytes == answer.bytes
+  }
+
+  // A piece is recorded as stored only after all of it was written in its place, and then synced.
+  claim before Encoder.line(_, entry) {
+    if entry is :stored(mark) { is_on_disk(old self, mark, answer.bytes) }
+  }
+
+  if answer.edition != @layout.edition { return none }
+  index = answer.start / @layout.piece_size
+  if not @layout.has_piece(index) { return none }
+  range = @layout.range_of(index)
+  if range.start != answer.start or range.size() != answer.bytes.size { return none }
+
+  file = io.open_to_write(@shelf.partial(@name), create: false)
+  log = io.open_to_write(@shelf.record(@name), create: false)
+
+  // Our next stamp would hide what someone else has written.
+  if Stamp.of(file.stat()) != @stamp { fail file.error(:changed) }
+
+  // This line needs no sync: if it's lost, the piece is just fetched again.
+  mark = Mark { index, digest: digest_of(answer.bytes) }
+  log.add(@encoder.line(:writing(mark)))
+  file.write_at(range.start, answer.bytes)
+  file.sync()
+
+  @stamp = Stamp.of(file.stat())
+  log.add(@encoder.line(:stored(mark)) + @encoder.line(:at_rest(@stamp)))
+  log.sync()
+  mark
+}
+
+spec fn is_on_disk(filling: Filling, mark: Mark, piece: [u8]) -> Bool {
+  name = filling.shelf.partial(filling.name).display()
+  start = mark.index * filling.layout.piece_size
+  piece.size == min(filling.layout.piece_size, filling.layout.edition.size - start)
+    and any io.File.write_at(file, at, bytes) returned _ {
+      file.name == name and at == start and bytes == piece
+    }
+    and after io.File.write_at(file, _, _) returned _ {
+      any io.File.sync(synced) returned _ { synced.name == file.name }
+    }
+}

@@ -1,0 +1,41 @@
+// The folder that a course is fetched into.
+//
+//     partial/NAME      a sparse file that's being filled
+//     finished/NAME     a whole file, which is never written again
+//     records/NAME      which of its pieces are stored
+//     set-aside/N/NAME  a file that was finished once, and has been replaced
+import io
+
+pub data Shelf { folder: Path }
+
+pub fn Shelf.partial(self, name: Str) -> Path { "{@folder}/partial/{name}" }
+
+pub fn Shelf.finished(self, name: Str) -> Path { "{@folder}/finished/{name}" }
+
+pub fn Shelf.record(self, name: Str) -> Path { "{@folder}/records/{name}" }
+
+// Makes the folders, and keeps other fetches out until the lock is dropped or the process ends.
+pub fn Shelf.take_over(self) -> io.Lock {
+  io.make_folders(@folder)
+  lock = io.lock("{@folder}/", 0s)
+  io.make_folders("{@folder}/partial")
+  io.make_folders("{@folder}/finished")
+  io.make_folders("{@folder}/records")
+  lock
+}
+
+// Moves a finished file out of the way, if there is one. The learner may have written in it.
+pub fn Shelf.set_aside(self, name: Str) {
+  if not io.exists(@finished(name)) { return }
+
+  var number = 1
+  while io.exists("{@folder}/set-aside/{number}/{name}") { number += 1 }
+  io.make_folders("{@folder}/set-aside/{number}")
+  io.rename_new(@finished(name), "{@folder}/set-aside/{number}/{name}")
+  Log.line("{name}: the earlier copy is now in set-aside/{number}")
+}
+
+pub fn Shelf.finish(self, name: Str) {
+  @set_aside(name)
+  io.rename_new(@partial(name), @finished(name))
+}
