@@ -1,0 +1,64 @@
+import file_details
+import system { FakeDisk }
+import ./filling { Filling }
+import ./samples { layout_of, piece_of }
+
+with Fs, Disk, FileInfo, FileControl = FakeDisk.new()
+
+const size = 10_000
+
+fn home() -> Shelf { Shelf { folder: "course" } }
+
+fn fill(pieces: [Int]) -> Filling {
+  _ = home().take_over()
+  var filling = Filling.begin(home(), "a", layout_of(size))
+  for index in pieces { _ = filling.store(piece_of(size, index)) }
+  filling
+}
+
+fn look(rereads: Bool = false) -> Survey { survey(home(), "a", rereads) else panic("no survey") }
+
+test "a file at rest is trusted, wherever it is" {
+  _ = fill([0, 1, 2])
+  place = each(Place.all)
+  if place is :finished { home().finish("a") }
+  found = look()
+  expect found.place == place and found.is_at_rest and found.inventory.is_complete()
+}
+
+test "nothing is trusted without both a file and a record" {
+  _ = fill([0])
+  match each(0..3) {
+    0 => io.remove("course/partial/a")
+    1 => io.remove("course/records/a")
+    else => io.save("course/records/a", "noise")
+  }
+
+  expect survey(home(), "a", false) is none
+}
+
+test "a piece that reads back but was never synced is only doubtful" {
+  var filling = fill([0])
+  Fs.failing_syncs = 1
+  expect filling.store(piece_of(size, 1)) fails io.Error { .. }
+  found = look()
+  expect found.inventory.unbroken_bytes() == 4096 and found.doubtful?.index == 1
+  expect not found.is_at_rest
+}
+
+test "a file that was cut short keeps only its whole pieces" {
+  _ = fill([0, 1, 2])
+  io.open_to_write("course/partial/a").resize(5000)
+  found = look()
+  expect found.inventory.digests.keys() == [0] and found.lost == 2 and not found.is_at_rest
+}
+
+test "rereading finds damage that left the stamp alone" {
+  _ = fill([0, 1, 2])
+  modified = io.stat("course/partial/a")?.modified else panic("no file")
+  io.open_to_write("course/partial/a").write_at(5000, [0])
+  file_details.set_times("course/partial/a", modified, modified)
+  expect look().lost == 0
+  found = look(rereads: true)
+  expect found.inventory.digests.keys() == [0, 2] and found.lost == 1 and not found.is_at_rest
+}
