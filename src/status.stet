@@ -1,0 +1,50 @@
+// The status command: what's stored, and how many minutes are ready. It needs no source.
+import ./course { Course }
+import ./inventory { Inventory }
+import ./shelf { Shelf }
+import ./study { Stock }
+import ./survey { Place }
+
+// Returns a line for each file, and then the total.
+pub fn report(course: Course, shelf: Shelf, rereads: Bool) -> Text {
+  claim never uses files except [files.read]
+
+  var stock = Stock {}, places = Map<Text, Place>()
+  for name in course.files() {
+    found = survey.survey(shelf, name, rereads) else continue
+    stock.files[name] = found.inventory
+    places[name] = found.place
+  }
+
+  ready = stock.ready_by_lesson(course.lessons)
+  var times = Map<Text, Text>()
+  for position, lesson in course.lessons {
+    seconds = if position < ready.size { ready[position] } else { 0 }
+    times[lesson.file] = "; {clock_time(seconds)} of {clock_time(lesson.seconds)} ready"
+  }
+
+  var lines = ""
+  for name in course.files() {
+    lines.add(
+      if places.get(name) is some(place) and stock.files.get(name) is some(stored) {
+        "{place.name}/{name}: {describe(stored)}"
+      } else {
+        "{name}: not started"
+      }
+    )
+    lines.add("{times.get(name) else ""}\n")
+  }
+
+  lines + total_line(stock.ready_minutes(course))
+}
+
+pub fn total_line(minutes: Int) -> Text { "{minutes.with_noun("minute", "minutes")} ready" }
+
+fn describe(stored: Inventory) -> Text {
+  if stored.is_complete() { return "complete" }
+  ranges = stored.ranges().map(range => "{range.start}-{range.end - 1}")
+  listed = if ranges.is_empty() { "0 bytes" } else { "bytes {ranges.join(", ")}" }
+  "{listed} of {stored.layout.edition.size}"
+}
+
+fn clock_time(seconds: Int) -> Text { "{seconds / 60}:{(seconds % 60).zero_pad(2)}" }
