@@ -1,21 +1,36 @@
+// lessons fetch COURSE FOLDER --source PROGRAM
 // lessons status COURSE FOLDER
 import cli
 import io
 import system
 import ./course { Course }
+import ./fetch
 import ./shelf { Shelf }
+import ./source { CannotRun, Source }
 import ./status
 
 // Fetches a course piece by piece, most useful beginnings first, and survives being killed.
 type Command =
+  | fetch(course: cli.File, folder: cli.File, FetchOptions)    // fetch whatever is missing
   | status(course: cli.File, folder: cli.File, StatusOptions)  // say how many minutes are ready
+
+data FetchOptions {
+  source: cli.Setting,        // the command that returns byte ranges
+  piece_kib: PieceKib = 256,  // how much to ask for at a time, in files not yet started
+  timeout: Timeout = 1m,      // how long to wait for one piece
+}
+
+type PieceKib = Int where 4 <= it <= 65_536 and it % 4 == 0, "must be a multiple of 4, up to 65536"
+type Timeout = Duration where it > 0s, "must be more than 0s"
 
 data StatusOptions {
   recheck: Bool,  // read every stored piece, and don't go by files' sizes and times
 }
 
 Command is cli.Cli
+FetchOptions is cli.Cli { source as "--source PROGRAM" }
 
+const unfinished = 1
 const bad_input = 2
 const folder_trouble = 3
 
@@ -28,6 +43,16 @@ fn read_course(path: Path) -> Course {
 
 fn run(command: Command) -> u8 {
   match command {
+    :fetch(list, folder, options) => {
+      job = fetch.Job {
+        course: read_course(list.path()),
+        shelf: Shelf { folder: folder.path() },
+        source: Source { program: options.source.setting(), timeout: options.timeout },
+        piece_size: options.piece_kib * 1024,
+      }
+
+      if fetch.run(job) { 0 } else { unfinished }
+    }
     :status(list, folder, options) => {
       shelf = Shelf { folder: folder.path() }
       Console.print(status.report(read_course(list.path()), shelf, options.recheck))
@@ -45,6 +70,8 @@ fn main() -> u8 {
   run(command) catch e {
     match e {
       BadCourse(bad) => complain(bad_input, bad.reason)
+      CannotRun(cannot) => complain(bad_input, "can't run the source: {cannot.reason}")
+      shelf.Busy(_) => complain(folder_trouble, "another fetch is using the folder")
       io.Error(error) => complain(folder_trouble, "{error}")
     }
   }

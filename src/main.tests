@@ -1,5 +1,8 @@
 // These tests run the real main on a simulated machine.
-import server/scenarios { CommandResult, run_command, write_file }
+import server/scenarios { CommandResult, read_file_bytes, run_command, write_file }
+import ./publisher { FakePublisher, Publisher }
+
+with Publisher = FakePublisher {}
 
 const course_list = `
   {"lessons": [
@@ -8,11 +11,34 @@ const course_list = `
   ]}
   `
 
+const names: List<Text> = ["sheet", "one", "two"]
+const fetch_command = "fetch course home --source get --piece-kib 4"
+
+// The files have one, three and two pieces.
 fn with_tool(scene: fn()) {
-  scenarios.run(main, autostart: false, files: [("course", course_list)], scene)
+  Publisher.publish("sheet", 100)
+  Publisher.publish("one", 12_288)
+  Publisher.publish("two", 5000)
+  scenarios.run(
+    main,
+    autostart: false,
+    files: [("course", course_list)],
+    other_programs: _ => publisher.answer(),
+    scene,
+  )
 }
 
+fn run_fetch(options: Str = "") -> CommandResult { run_command("{fetch_command} {options}") }
+
 fn status() -> CommandResult { run_command("status course home") }
+
+fn expect_whole_course() {
+  for name in names {
+    expect read_file_bytes("home/finished/{name}") == Publisher.current(name)
+  }
+
+  expect status().stdout.ends_with("\n15 minutes ready\n")
+}
 
 test "before any fetch, nothing is ready" with scenarios {
   with_tool(() => {
@@ -37,5 +63,58 @@ test "a course list that's missing or wrong is refused" with scenarios {
       exit_code: 2,
       stderr: "lessons: course: \"lessons[0].seconds\": must be at least 1\n",
     }
+  })
+}
+
+test "a course arrives in study order, and the minutes are reported as they grow" with scenarios {
+  with_tool(() => {
+    lines = [0, 3, 6, 10, 14, 15].map(minutes => "{minutes} minutes ready\n")
+    expect run_fetch() == CommandResult { stdout: lines.join("") }
+    expect Publisher.take_pieces() == ["sheet 0", "one 0", "one 1", "one 2", "two 0", "two 1"]
+    expect_whole_course()
+  })
+}
+
+test "a fetch goes on where the last one stopped, with the file's own piece size" with scenarios {
+  with_tool(() => {
+    Publisher.lose_signal_after(2)
+    expect run_fetch().exit_code == 1
+    expect status().stdout.contains("partial/one: bytes 0-4095 of 12288; 3:20 of 10:00 ready\n")
+
+    _ = Publisher.take_pieces()
+    Publisher.regain_signal()
+    expect run_command("fetch course home --source get").exit_code == 0
+    expect Publisher.take_pieces() == ["one 1", "one 2", "two 0"]
+    expect_whole_course()
+  })
+}
+
+test "a lesson that's revised partway through starts again" with scenarios {
+  with_tool(() => {
+    Publisher.revise_after(3, "one", each(12_288, 20_000, 9000, 10))
+    fetched = run_fetch()
+    expect fetched.exit_code == 0 and fetched.stderr == "\"one\": revised, so it starts again\n"
+    expect_whole_course()
+  })
+}
+
+test "a worksheet that the source lacks holds up the minutes, but not the rest" with scenarios {
+  with_tool(() => {
+    Publisher.withdraw("sheet")
+    expect run_fetch() == CommandResult {
+      exit_code: 1,
+      stdout: "0 minutes ready\n",
+      stderr: "\"sheet\": left for another time, since the source doesn't have it\n",
+    }
+
+    expect read_file_bytes("home/finished/two") == Publisher.current("two")
+  })
+}
+
+test "an empty file is finished at once" with scenarios {
+  with_tool(() => {
+    Publisher.publish("sheet", 0)
+    expect run_fetch().exit_code == 0
+    expect_whole_course()
   })
 }

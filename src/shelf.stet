@@ -8,6 +8,9 @@ import io
 
 pub data Shelf { folder: Path }
 
+// Another fetch is using the folder.
+pub data Busy {}
+
 pub fn Shelf.partial(self, name: Str) -> Path { "{@folder}/partial/{name}" }
 
 pub fn Shelf.finished(self, name: Str) -> Path { "{@folder}/finished/{name}" }
@@ -17,7 +20,7 @@ pub fn Shelf.record(self, name: Str) -> Path { "{@folder}/records/{name}" }
 // Makes the folders, and keeps other fetches out until the lock is dropped or the process ends.
 pub fn Shelf.take_over(self) -> io.Lock {
   io.make_folders(@folder)
-  lock = io.lock("{@folder}/", 0s)
+  lock = io.lock("{@folder}/", 0s) catch io.Error { reason: :busy, .. } { fail Busy {} }
   io.make_folders("{@folder}/partial")
   io.make_folders("{@folder}/finished")
   io.make_folders("{@folder}/records")

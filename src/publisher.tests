@@ -1,0 +1,70 @@
+// A fake source command, and the course that it serves.
+import io
+import system
+import ./samples { contents, piece_size }
+
+pub port Publisher {
+  // The source's exit code and output.
+  respond(name: Str, start: Int, length: Int) -> (u8, List<u8>)
+}
+
+// Plays the source command.
+pub fn answer() -> u8 {
+  [name, start, length] = Env.args() else panic("the source takes three arguments")
+  (some(from), some(count)) = (start.to_int(), length.to_int()) else panic("not a range")
+  (exit_code, output) = Publisher.respond(name, from, count)
+  io.write_stdout(output) catch _ { return 1 }
+  exit_code
+}
+
+// `revisions` has every revision of each file, the current one last.
+pub shared type FakePublisher {
+  pub revisions: Map<Text, List<List<u8>>> = Map(),
+  pub pieces: List<Text> = [],
+  pub answers_left: Int? = none,
+  pub coming_revisions: List<ComingRevision> = [],
+}
+
+pub data ComingRevision { answers_left: Int, name: Text, size: Size }
+
+pub fn FakePublisher.publish(edit self, name: Str, size: Size) {
+  edit revisions = @revisions.get_or_insert(name, [])
+  revisions.push(contents(size, seed: name[0] + revisions.size))
+}
+
+pub fn FakePublisher.withdraw(edit self, name: Str) { _ = @revisions.swap_remove(name) }
+
+pub fn FakePublisher.revise_after(edit self, answers: Int, name: Str, size: Size) {
+  @coming_revisions.push(ComingRevision { answers_left: answers, name, size })
+}
+
+pub fn FakePublisher.lose_signal_after(edit self, answers: Int) { @answers_left = answers }
+
+pub fn FakePublisher.regain_signal(edit self) { @answers_left = none }
+
+pub fn FakePublisher.current(self, name: Str) -> List<u8> {
+  @revisions.get(name)?.last() else panic("it isn't published")
+}
+
+// The pieces that were sent since the last call, each as a name and a number.
+pub fn FakePublisher.take_pieces(edit self) -> List<Text> { replace(edit @pieces, []) }
+
+pub FakePublisher is Publisher {
+  fn respond(edit self, name: Str, start: Int, length: Int) -> (u8, List<u8>) {
+    if @answers_left is some(left) {
+      if left == 0 { return (7, []) }
+      @answers_left = left - 1
+    }
+
+    for coming in copy @coming_revisions {
+      if coming.answers_left == 0 { @publish(coming.name, coming.size) }
+    }
+
+    for edit coming in @coming_revisions { coming.answers_left -= 1 }
+    revision = @revisions.get(name)?.size else return (66, [])
+    bytes = @current(name)
+    if length > 0 { @pieces.push("{name} {start / piece_size}") }
+    range = bytes[min(start, bytes.size)..min(start + length, bytes.size)]
+    (0, concat(["{bytes.size} r{revision}\n", range]))
+  }
+}
