@@ -2,13 +2,13 @@
 import ./course { Course, FileName }
 import ./filling { Filling }
 import ./inventory { Edition, Inventory, Layout, PieceSize, Range }
+import ./recovery
 import ./shelf { Shelf }
 import ./source { Source }
 import ./status
 import ./study { Stock }
-import ./survey
 
-pub data Job { course: Course, shelf: Shelf, source: Source, piece_size: PieceSize }
+pub data Job { course: Course, shelf: Shelf, source: Source, piece_size: PieceSize, rereads: Bool }
 
 // Each file in `stock` that isn't complete has a filling.
 type Fetcher {
@@ -29,11 +29,10 @@ pub fn run(take job: Job) -> Bool {
 }
 
 fn Fetcher.take_stock(edit self, name: Str) {
-  found = survey.survey(@job.shelf, name, false) else return
-  if not found.is_at_rest { return }
-  @stock.files[name] = found.inventory
-  if found.place is :partial {
-    @fillings[name] = Filling.resume(@job.shelf, name, found.inventory)
+  recovered = recovery.recover(@job.shelf, name, @job.rereads) else return
+  @stock.files[name] = recovered.inventory
+  if recovered.filling is some(filling) {
+    @fillings[name] = filling
     @finish_if_complete(name)
   }
 }

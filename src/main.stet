@@ -18,6 +18,7 @@ data FetchOptions {
   source: cli.Setting,        // the command that returns byte ranges
   piece_kib: PieceKib = 256,  // how much to ask for at a time, in files not yet started
   timeout: Timeout = 1m,      // how long to wait for one piece
+  recheck: Bool,              // read every stored piece, and fetch again any that has changed
 }
 
 type PieceKib = Int where 4 <= it <= 65_536 and it % 4 == 0, "must be a multiple of 4, up to 65536"
@@ -49,6 +50,7 @@ fn run(command: Command) -> u8 {
         shelf: Shelf { folder: folder.path() },
         source: Source { program: options.source.setting(), timeout: options.timeout },
         piece_size: options.piece_kib * 1024,
+        rereads: options.recheck,
       }
 
       if fetch.run(job) { 0 } else { unfinished }

@@ -1,5 +1,5 @@
 // These tests run the real main on a simulated machine.
-import server/scenarios { CommandResult, read_file_bytes, run_command, write_file }
+import server/scenarios { CommandResult, read_file_bytes, remove_file, run_command, write_file }
 import ./publisher { FakePublisher, Publisher }
 
 with Publisher = FakePublisher {}
@@ -115,6 +115,23 @@ test "an empty file is finished at once" with scenarios {
   with_tool(() => {
     Publisher.publish("sheet", 0)
     expect run_fetch().exit_code == 0
+    expect_whole_course()
+  })
+}
+
+test "only what was damaged or deleted is fetched again" with scenarios {
+  with_tool(() => {
+    expect run_fetch().exit_code == 0
+    var damaged = Publisher.current("one")
+    damaged[5000] = 0
+    write_file("home/finished/one", damaged)
+    remove_file("home/finished/two")
+    expect status().stdout.ends_with("\n3 minutes ready\n")
+
+    _ = Publisher.take_pieces()
+    expect run_fetch().exit_code == 0
+    expect Publisher.take_pieces() == ["one 1", "two 0", "two 1"]
+    expect read_file_bytes("home/set-aside/1/one") == damaged
     expect_whole_course()
   })
 }

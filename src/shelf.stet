@@ -17,6 +17,9 @@ pub fn Shelf.finished(self, name: Str) -> Path { "{@folder}/finished/{name}" }
 
 pub fn Shelf.record(self, name: Str) -> Path { "{@folder}/records/{name}" }
 
+// Where a new copy of a partial file is made. No course's file begins with a dot.
+pub fn Shelf.scratch(self) -> Path { "{@folder}/partial/.copy" }
+
 // Makes the folders, and keeps other fetches out until the lock is dropped or the process ends.
 pub fn Shelf.take_over(self) -> io.Lock {
   io.make_folders(@folder)

@@ -1,0 +1,87 @@
+// Puts a file back in order after a kill, a failed write or someone else's change.
+//
+// Reading a piece back doesn't show that it's on disk. After a failed sync it may be only in
+// memory, and even writing it again in the same place may not save it. So whatever isn't recorded
+// is turned back into a hole, and a doubtful piece that passes its check is stored like a new one.
+import io
+import ./filling { Filling }
+import ./inventory { Inventory }
+import ./record { Mark }
+import ./shelf { Shelf }
+import ./source { Answer }
+import ./survey { Survey, read_piece }
+
+// `filling` is none if the file is in finished/.
+pub data Recovered { inventory: Inventory, filling: Filling? }
+
+// Returns none if nothing is known of the file.
+pub fn recover(shelf: Shelf, name: Str, rereads: Bool) -> Recovered? {
+  found = try survey.survey(shelf, name, rereads)
+  if found.place is :finished and found.inventory.is_complete() {
+    if not found.is_at_rest {
+      _ = filling.renew_record(shelf, name, shelf.finished(name), found.inventory)
+    }
+
+    return Recovered { inventory: found.inventory, filling: none }
+  }
+
+  if found.lost > 0 {
+    Log.line("{name}: {found.lost} of its stored pieces changed, and will be fetched again")
+  }
+
+  rescued = read_doubtful(found)
+  keep_only_inventory(shelf, name, found)
+  var inventory = copy found.inventory, resumed = Filling.resume(shelf, name, inventory)
+  if rescued is some(piece) {
+    mark = resumed.store(piece) else panic("it was read from a piece's place")
+    inventory.add(mark.index, mark.digest)
+    Log.line("{name}: a doubtful piece was rechecked, and kept")
+  } else if found.doubtful is not none {
+    Log.line("{name}: a doubtful piece was rechecked, and will be fetched again")
+  }
+
+  Recovered { inventory, filling: resumed }
+}
+
+fn read_doubtful(found: Survey) -> Answer? {
+  layout = found.inventory.layout
+  mark = try found.doubtful
+  bytes = try read_piece(found.file, layout, mark)
+  Answer { edition: layout.edition, start: layout.range_of(mark.index).start, bytes }
+}
+
+// Leaves a file in partial/ that has the inventory's pieces, and holes everywhere else.
+fn keep_only_inventory(shelf: Shelf, name: Str, found: Survey) {
+  if found.place is :partial and found.is_at_rest { return }
+  if found.place is :partial and found.inventory.digests.size == found.inventory.first_gap {
+    cut_back(shelf.partial(name), found.inventory)
+  } else {
+    copy_pieces(shelf, name, found)
+  }
+
+  shelf.set_aside(name)
+}
+
+// The usual case after a kill: all that's stored is at the beginning, so nothing has to be copied.
+fn cut_back(path: Path, inventory: Inventory) {
+  file = io.open_to_write(path, create: false)
+  file.resize(inventory.unbroken_bytes())
+  file.resize(inventory.layout.edition.size)
+  file.sync()
+}
+
+fn copy_pieces(shelf: Shelf, name: Str, found: Survey) {
+  layout = found.inventory.layout
+  io.remove(shelf.scratch())
+  fresh = io.create_new(shelf.scratch(), replacing: none)
+  fresh.resize(layout.edition.size)
+  for index, digest in found.inventory.digests {
+    bytes =
+      read_piece(found.file, layout, Mark { index, digest }) else fail found.file.error(:changed)
+    fresh.write_at(layout.range_of(index).start, bytes)
+  }
+
+  fresh.sync()
+  fresh.close()
+  io.rename(shelf.scratch(), shelf.partial(name))
+}

@@ -1,0 +1,78 @@
+import system { FakeDisk }
+import ./samples { contents, layout_of, piece_of, piece_size }
+
+with Fs, Disk, FileInfo, FileControl = FakeDisk.new()
+
+const size = 10_000
+
+fn home() -> Shelf { Shelf { folder: "home" } }
+
+fn fill(pieces: [Int]) -> Filling {
+  _ = home().take_over()
+  var begun = Filling.begin(home(), "a", layout_of(size))
+  for index in pieces { _ = begun.store(piece_of(size, index)) }
+  begun
+}
+
+fn recovered_pieces(rereads: Bool = false) -> List<Int> {
+  (recover(home(), "a", rereads) else panic("nothing is known")).inventory.digests.keys().sorted()
+}
+
+// The file as it should be with just these pieces.
+fn with_holes(pieces: [Int]) -> List<u8> {
+  whole = contents(size)
+  List.filled_by(size, at => if pieces.has(at / piece_size) { whole[at] } else { 0 })
+}
+
+// Leaves piece 1 doubtful.
+fn fail_a_sync(stored: [Int]) {
+  var begun = fill(stored)
+  Fs.failing_syncs = 1
+  expect begun.store(piece_of(size, 1)) fails io.Error { .. }
+}
+
+test "a doubtful piece that was only in memory is really on disk once it's kept" {
+  stored: List<Int> = if each(false, true) { [0, 2] } else { [0] }
+  fail_a_sync(stored)
+  expect recovered_pieces() == (stored + [1]).sorted()
+  Disk.restart(each(0..10))
+  expect io.read("home/partial/a") == with_holes(stored + [1])
+}
+
+test "a doubtful piece that's torn becomes a hole again" {
+  stored: List<Int> = if each(false, true) { [0, 2] } else { [0] }
+  fail_a_sync(stored)
+  io.open_to_write("home/partial/a").write_at(6000, [0])
+  expect recovered_pieces() == stored
+  expect io.read("home/partial/a") == with_holes(stored)
+}
+
+test "a power cut during recovery loses no stored piece" {
+  stored: List<Int> = if each(false, true) { [0, 2] } else { [0] }
+  fail_a_sync(stored)
+  Disk.power_loss_after = each(0..30)
+  _ = recover(home(), "a", false) catch _ {}
+  Disk.restart(each(0..4))
+  pieces = recovered_pieces()
+  expect stored.all(index => pieces.has(index))
+  expect io.read("home/partial/a") == with_holes(pieces)
+}
+
+test "a finished file that was changed is set aside, and its good pieces are used again" {
+  _ = fill([0, 1, 2])
+  home().finish("a")
+  io.open_to_write("home/finished/a").write_at(5000, "my notes")
+  changed = io.read("home/finished/a")
+  expect recovered_pieces(rereads: true) == [0, 2]
+  expect io.read("home/partial/a") == with_holes([0, 2])
+  expect io.read("home/set-aside/1/a") == changed and not io.exists("home/finished/a")
+}
+
+test "a finished file that was only added to stays, and isn't read again" {
+  _ = fill([0, 1, 2])
+  home().finish("a")
+  io.open_to_write("home/finished/a").add("my notes")
+  expect recovered_pieces() == [0, 1, 2]
+  expect io.read("home/finished/a").ends_with("my notes")
+  expect survey.survey(home(), "a", false)?.is_at_rest == true
+}
