@@ -1,4 +1,5 @@
 // The fetch command: asks for the most useful piece, stores it, and goes on until none is left.
+import ./agenda { Agenda, Step }
 import ./course { Course, FileName }
 import ./filling { Filling }
 import ./inventory { Edition, Inventory, Layout, PieceSize, Range }
@@ -10,11 +11,16 @@ import ./study { Stock }
 
 pub data Job { course: Course, shelf: Shelf, source: Source, piece_size: PieceSize, rereads: Bool }
 
+// A source that named a new revision in every answer would otherwise keep one file going forever.
+const max_restarts = 3
+
 // Each file in `stock` that isn't complete has a filling.
 type Fetcher {
   job: Job,
   stock: Stock = Stock {},
   fillings: Map<Text, Filling> = Map(),
+  agenda: Agenda = Agenda(),
+  restarts: Map<Text, Int> = Map(),
   given_up: Set<Text> = Set(),
   reported_minutes: Int? = none,
 }
@@ -28,24 +34,25 @@ pub fn run(take job: Job) -> Bool {
   fetcher.fetch_all()
 }
 
-fn Fetcher.take_stock(edit self, name: Str) {
+fn Fetcher.take_stock(edit self, name: FileName) {
   recovered = recovery.recover(@job.shelf, name, @job.rereads) else return
   @stock.files[name] = recovered.inventory
-  if recovered.filling is some(filling) {
-    @fillings[name] = filling
-    @finish_if_complete(name)
-  }
+  if recovered.filling is some(filling) { @fillings[name] = filling }
+  @finish_if_complete(name)
+
+  // An unfinished file needs no check, since each of its pieces names the current revision.
+  if @stock.is_complete(name) { @agenda.add_check(name) }
 }
 
 fn Fetcher.fetch_all(edit self) -> Bool {
-  while @stock.next_file(@job.course.lessons, @given_up) is some(name) {
-    @fetch_piece(name) catch source.Failure(failure) {
-      match failure {
-        :no_such_file => @give_up(name, "the source doesn't have it")
-        :no_answer(reason) => {
-          Log.line("{name}: no answer from the source: {reason}")
-          return false
-        }
+  while @agenda.next(@stock.next_file(@job.course.lessons, @given_up)) is some(step) {
+    match @attempt(step) {
+      none => @agenda.note_answer(step)
+      some(:no_such_file) => @give_up(step.file(), "the source doesn't have it")
+      some(:no_answer(reason)) => {
+        @agenda.note_silence(step)
+        Log.line("{step.file()}: no answer from the source: {reason}")
+        return false
       }
     }
 
@@ -55,21 +62,32 @@ fn Fetcher.fetch_all(edit self) -> Bool {
   @given_up.is_empty()
 }
 
-fn Fetcher.fetch_piece(edit self, name: FileName) {
-  range = match @stock.files.get(name) {
-    some(stored) => stored.layout.range_of(stored.first_gap)
-    none => Range { start: 0, end: @job.piece_size }
+fn Fetcher.range_for(self, step: Step) -> Range {
+  :piece(name) = step else return Range { start: 0, end: 0 }
+  stored = @stock.files.get(name) else return Range { start: 0, end: @job.piece_size }
+  stored.layout.range_of(stored.first_gap)
+}
+
+// Returns how the source failed, if it did.
+fn Fetcher.attempt(edit self, step: Step) -> source.Failure? {
+  name = step.file()
+  range = @range_for(step)
+  answer = @job.source.ask(name, range.start, range.size()) catch source.Failure(failure) {
+    return failure
   }
 
-  answer = @job.source.ask(name, range.start, range.size())
   @follow(name, answer.edition)
-  edit filling = @fillings.get(name) else panic("an unfinished file has a filling")
-  if filling.store(answer) is some(mark) {
+  if edit @fillings.get(name) is some(filling) and filling.store(answer) is some(mark) {
     edit stored = @stock.files.get(name) else panic("a file that has a filling is in stock")
     stored.add(mark.index, mark.digest)
   }
 
   @finish_if_complete(name)
+  if @restarts.get(name) == max_restarts and not @stock.is_complete(name) {
+    @give_up(name, "it keeps being revised")
+  }
+
+  none
 }
 
 // Starts the file afresh, unless what's stored is of this revision.
@@ -77,6 +95,7 @@ fn Fetcher.follow(edit self, name: Str, edition: Edition) {
   if @stock.files.get(name) is some(stored) {
     if stored.layout.edition == edition { return }
     Log.line("{name}: revised, so it starts again")
+    @restarts.increment(name)
   }
 
   layout = Layout { edition, piece_size: @job.piece_size }

@@ -135,3 +135,54 @@ test "only what was damaged or deleted is fetched again" with scenarios {
     expect_whole_course()
   })
 }
+
+test "a finished file that's been revised is fetched again, and the old one is kept"
+    with scenarios {
+  with_tool(() => {
+    expect run_fetch().exit_code == 0
+    _ = Publisher.take_pieces()
+    expect run_fetch() == CommandResult { stdout: "15 minutes ready\n" }
+    expect Publisher.take_pieces() == []
+
+    earlier = Publisher.current("one")
+    Publisher.publish("one", 12_288)
+    fetched = run_fetch()
+    expect fetched.exit_code == 0
+    expect fetched.stdout.starts_with("15 minutes ready\n0 minutes ready\n3 minutes ready\n")
+    expect Publisher.take_pieces() == ["one 0", "one 1", "one 2"]
+    expect read_file_bytes("home/set-aside/1/one") == earlier
+    expect_whole_course()
+  })
+}
+
+test "a revised worksheet goes ahead of the rest of a later lesson" with scenarios {
+  with_tool(() => {
+    Publisher.lose_signal_after(4)
+    expect run_fetch().exit_code == 1
+    _ = Publisher.take_pieces()
+    Publisher.regain_signal()
+    Publisher.publish("sheet", 200)
+    expect run_fetch().exit_code == 0
+    expect Publisher.take_pieces() == ["two 0", "sheet 0", "two 1"]
+    expect_whole_course()
+  })
+}
+
+test "a finished file that the source has withdrawn still counts" with scenarios {
+  with_tool(() => {
+    expect run_fetch().exit_code == 0
+    Publisher.withdraw("one")
+    expect run_fetch().exit_code == 1
+    expect status().stdout.ends_with("\n15 minutes ready\n")
+  })
+}
+
+test "a file that's revised at every request is left unfinished" with scenarios {
+  with_tool(() => {
+    for answers in 0..20 { Publisher.revise_after(answers, "one", 12_288) }
+    fetched = run_fetch()
+    expect fetched.exit_code == 1 and fetched.stderr.ends_with("since it keeps being revised\n")
+    expect read_file_bytes("home/finished/one") is none
+    expect read_file_bytes("home/finished/two") == Publisher.current("two")
+  })
+}

@@ -1,0 +1,55 @@
+// When to ask whether finished files have been revised.
+//
+// Asking about them all first could use up a short stretch of signal, and asking last would leave a
+// revised lesson unnoticed until the course was complete. So one check follows each piece.
+import ./course { FileName }
+
+pub type Step = piece(FileName) | check(FileName)
+
+pub type Agenda {
+  unchecked: Deque<FileName> = Deque(),
+  postponed: Deque<FileName> = Deque(),
+  is_check_due: Bool = false,
+}
+
+pub fn Agenda.new() -> Agenda { Agenda {} }
+
+pub fn Agenda.add_check(edit self, name: FileName) { @unchecked.push_back(name) }
+
+// `wanted` is the file that study is waiting for. Returns none when there's nothing left to do.
+pub fn Agenda.next(edit self, wanted: FileName?) -> Step? {
+  is_due = replace(edit @is_check_due, false)
+  if (is_due or wanted is none) and @unchecked.pop_front() is some(name) { return :check(name) }
+  if wanted is some(name) { return :piece(name) }
+  :check(try @postponed.pop_front())
+}
+
+pub fn Agenda.note_answer(edit self, step: Step) { @is_check_due = step is :piece(_) }
+
+// A check that got no answer waits until no piece is wanted, so that it can't hold them up.
+pub fn Agenda.note_silence(edit self, step: Step) {
+  if step is :check(name) { @postponed.push_back(name) }
+}
+
+pub fn Step.file(self) -> FileName {
+  match self {
+    :piece(name) | :check(name) => name
+  }
+}
+
+test "checks take turns with pieces, and one that fails comes last" {
+  var agenda = Agenda(), steps = List<Step>(), pieces_left = 4, has_failed = false
+  for name in ["a", "b"] { agenda.add_check(name) }
+  while agenda.next(if pieces_left > 0 { "c" } else { none }) is some(step) {
+    steps.push(step)
+    if step is :piece(_) { pieces_left -= 1 }
+    if step == :check("a") and not replace(edit has_failed, true) {
+      agenda.note_silence(step)
+    } else {
+      agenda.note_answer(step)
+    }
+  }
+
+  piece = Step.piece("c")
+  expect steps == [piece, :check("a"), piece, :check("b"), piece, piece, :check("a")]
+}
