@@ -1,4 +1,5 @@
 // The fetch command: asks for the most useful piece, stores it, and goes on until none is left.
+import tasks
 import ./agenda { Agenda, Step }
 import ./course { Course, FileName }
 import ./filling { Filling }
@@ -9,10 +10,19 @@ import ./source { Source }
 import ./status
 import ./study { Stock }
 
-pub data Job { course: Course, shelf: Shelf, source: Source, piece_size: PieceSize, rereads: Bool }
+pub data Job {
+  course: Course,
+  shelf: Shelf,
+  source: Source,
+  piece_size: PieceSize,
+  patience: Duration,
+  rereads: Bool,
+}
 
 // A source that named a new revision in every answer would otherwise keep one file going forever.
 const max_restarts = 3
+
+const retry_pause = 2s
 
 // Each file in `stock` that isn't complete has a filling.
 type Fetcher {
@@ -22,6 +32,7 @@ type Fetcher {
   agenda: Agenda = Agenda(),
   restarts: Map<Text, Int> = Map(),
   given_up: Set<Text> = Set(),
+  silent_since: MonotonicTime? = none,
   reported_minutes: Int? = none,
 }
 
@@ -46,20 +57,38 @@ fn Fetcher.take_stock(edit self, name: FileName) {
 
 fn Fetcher.fetch_all(edit self) -> Bool {
   while @agenda.next(@stock.next_file(@job.course.lessons, @given_up)) is some(step) {
-    match @attempt(step) {
-      none => @agenda.note_answer(step)
-      some(:no_such_file) => @give_up(step.file(), "the source doesn't have it")
-      some(:no_answer(reason)) => {
-        @agenda.note_silence(step)
+    asked_at = Clock.monotonic()
+    failure = @attempt(step)
+    if failure is some(:no_answer(reason)) {
+      @agenda.note_silence(step)
+      if @silent_since is none {
         Log.line("{step.file()}: no answer from the source: {reason}")
-        return false
       }
+
+      if not @wait_for_signal(asked_at) { return false }
+      continue
     }
 
+    @silent_since = none
+    @agenda.note_answer(step)
+    if failure is some(:no_such_file) { @give_up(step.file(), "the source doesn't have it") }
     @report_minutes()
   }
 
   @given_up.is_empty()
+}
+
+// Returns false if patience has run out. The pause doesn't grow, since the stretch between two
+// tunnels may be short. The monotonic clock stops while the laptop sleeps, so that doesn't count.
+fn Fetcher.wait_for_signal(edit self, asked_at: MonotonicTime) -> Bool {
+  since = @silent_since else asked_at
+  @silent_since = since
+  if Clock.monotonic() - since >= @job.patience {
+    Log.line("stopping for now; the next fetch goes on from here")
+    return false
+  }
+
+  tasks.sleep(retry_pause) is :woke
 }
 
 fn Fetcher.range_for(self, step: Step) -> Range {

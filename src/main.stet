@@ -18,6 +18,7 @@ data FetchOptions {
   source: cli.Setting,        // the command that returns byte ranges
   piece_kib: PieceKib = 256,  // how much to ask for at a time, in files not yet started
   timeout: Timeout = 1m,      // how long to wait for one piece
+  patience: Duration = 30m,   // how long to keep trying while the source gives no answer
   recheck: Bool,              // read every stored piece, and fetch again any that has changed
 }
 
@@ -50,6 +51,7 @@ fn run(command: Command) -> u8 {
         shelf: Shelf { folder: folder.path() },
         source: Source { program: options.source.setting(), timeout: options.timeout },
         piece_size: options.piece_kib * 1024,
+        patience: options.patience,
         rereads: options.recheck,
       }
 

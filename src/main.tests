@@ -1,5 +1,10 @@
 // These tests run the real main on a simulated machine.
-import server/scenarios { CommandResult, read_file_bytes, remove_file, run_command, write_file }
+import tasks
+import server/scenarios {
+  CommandResult, power_loss, read_file_bytes, remove_file, run_command, start_command, wait,
+  write_file,
+}
+import ./record
 import ./publisher { FakePublisher, Publisher }
 
 with Publisher = FakePublisher {}
@@ -12,7 +17,7 @@ const course_list = `
   `
 
 const names: List<Text> = ["sheet", "one", "two"]
-const fetch_command = "fetch course home --source get --piece-kib 4"
+const fetch_command = "fetch course home --source get --piece-kib 4 --patience 0s"
 
 // The files have one, three and two pieces.
 fn with_tool(scene: fn()) {
@@ -184,5 +189,129 @@ test "a file that's revised at every request is left unfinished" with scenarios 
     expect fetched.exit_code == 1 and fetched.stderr.ends_with("since it keeps being revised\n")
     expect read_file_bytes("home/finished/one") is none
     expect read_file_bytes("home/finished/two") == Publisher.current("two")
+  })
+}
+
+test "a fetch waits out a tunnel, and says so once" with scenarios {
+  with_tool(() => {
+    Publisher.lose_signal_after(2)
+    fetching = start_command("fetch course home --source get --piece-kib 4")
+    wait(1m)
+    expect fetching.exit_code() is none and status().stdout.ends_with("\n3 minutes ready\n")
+    expect run_fetch()
+      == CommandResult { exit_code: 3, stderr: "lessons: another fetch is using the folder\n" }
+
+    Publisher.regain_signal()
+    expect fetching.wait_for_exit(3s) == 0
+    expect fetching.stderr() == "\"one\": no answer from the source: \"exit code 7\"\n"
+    expect Publisher.take_pieces() == ["sheet 0", "one 0", "one 1", "one 2", "two 0", "two 1"]
+    expect_whole_course()
+  })
+}
+
+test "a fetch stops when its patience runs out" with scenarios {
+  with_tool(() => {
+    Publisher.lose_signal_after(0)
+    fetching = start_command("fetch course home --source get --patience 20s")
+    wait(19s)
+    expect fetching.exit_code() is none
+    expect fetching.wait_for_exit(4s) == 1
+  })
+}
+
+// Compares the disk with what was published, without the program's own checks.
+fn expect_honest_disk() {
+  for name in names {
+    revisions = Publisher.revisions.get(name) else panic("it isn't published")
+    finished = read_file_bytes("home/finished/{name}")
+    if finished is some(bytes) { expect revisions.has(bytes) }
+
+    recorded = record.decode(read_file_bytes("home/records/{name}") else continue) else continue
+    number = recorded.inventory.layout.edition.revision[1..].to_int() else panic("it's r1 or r2")
+    on_disk = read_file_bytes("home/partial/{name}") else finished
+    for range in recorded.inventory.ranges() {
+      expected = revisions[number - 1][range.start..range.end]
+      if on_disk is some(bytes) {
+        expect bytes[range.start..range.end] == expected
+      } else {
+        expect read_file_bytes("home/set-aside/1/{name}") == revisions[number - 1]
+      }
+    }
+  }
+}
+
+fn last_minutes(output: Str) -> Int {
+  line = output.lines().last() else return 0
+  line.cut(' ').0.to_int() else panic("it begins with the minutes")
+}
+
+// Fetches the rest, and checks that it all outlasts a power cut.
+fn expect_recovery() {
+  expect run_fetch().exit_code == 0
+  power_loss()
+  expect_honest_disk()
+  expect_whole_course()
+}
+
+test "whatever fails, what was reported stays ready, and at most one piece is fetched twice"
+    with scenarios {
+  set_time_limit(120s)
+  with_tool(() => {
+    interrupted = simulate(() => run_fetch())
+    if each(false, true) { power_loss() }
+    expect_honest_disk()
+    expect last_minutes(status().stdout) >= last_minutes(interrupted.stdout)
+
+    expect_recovery()
+    expect Publisher.take_pieces().size <= 7
+  })
+}
+
+test "whatever fails, revisions aren't mixed, and the finished one isn't lost" with scenarios {
+  set_time_limit(120s)
+  with_tool(() => {
+    Publisher.lose_signal_after(5)
+    expect run_fetch().exit_code == 1
+    earlier = Publisher.current("one")
+    Publisher.regain_signal()
+    Publisher.publish("one", 12_288)
+    Publisher.publish("two", 5000)
+
+    _ = simulate(() => run_fetch())
+    expect_honest_disk()
+    expect_recovery()
+    expect read_file_bytes("home/set-aside/1/one") == earlier
+  })
+}
+
+test "whatever fails while a changed file is mended, the changed one is kept" with scenarios {
+  set_time_limit(120s)
+  with_tool(() => {
+    expect run_fetch().exit_code == 0
+    var changed = Publisher.current("one")
+    changed[5000] = 0
+    write_file("home/finished/one", changed)
+    _ = Publisher.take_pieces()
+
+    _ = simulate(() => run_fetch())
+    expect_recovery()
+    expect Publisher.take_pieces().all(piece => piece == "one 1")
+    expect read_file_bytes("home/set-aside/1/one") == changed
+  })
+}
+
+test "two fetches and a status can run at once" with scenarios {
+  set_time_limit(120s)
+  with_tool(() => {
+    (first, second, seen) = simulate(only: [], () => {
+      tasks.all(() => run_fetch(), () => run_fetch(), () => [status(), status(), status()])
+    })
+
+    busy = CommandResult { exit_code: 3, stderr: "lessons: another fetch is using the folder\n" }
+    expect [first, second].all(fetched => fetched.exit_code == 0 or fetched == busy)
+    expect seen.all(report => report.exit_code == 0)
+    expect seen.map(report => last_minutes(report.stdout)).is_sorted()
+    expect Publisher.take_pieces().size == 6
+    expect_whole_course()
   })
 }

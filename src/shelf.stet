@@ -24,10 +24,22 @@ pub fn Shelf.scratch(self) -> Path { "{@folder}/partial/.copy" }
 pub fn Shelf.take_over(self) -> io.Lock {
   io.make_folders(@folder)
   lock = io.lock("{@folder}/", 0s) catch io.Error { reason: :busy, .. } { fail Busy {} }
-  io.make_folders("{@folder}/partial")
-  io.make_folders("{@folder}/finished")
-  io.make_folders("{@folder}/records")
+  for part in ["partial", "finished", "records", "set-aside"] {
+    io.make_folders("{@folder}/{part}")
+  }
+
+  @sync_moves()
   lock
+}
+
+// A run that was killed may have moved a file without syncing its folders. Where a file goes is
+// synced before where it came from, so that a power cut can't leave it in neither.
+fn Shelf.sync_moves(self) {
+  for entry in io.list("{@folder}/set-aside") {
+    if entry.stat.kind is :folder { io.sync("{@folder}/set-aside/{entry.name}") }
+  }
+
+  for part in ["finished", "partial", "records"] { io.sync("{@folder}/{part}") }
 }
 
 // Moves a finished file out of the way, if there is one. The learner may have written in it.
