@@ -1,10 +1,87 @@
 #!/bin/sh
-# Runs the built program, $PROGRAM, in an empty folder.
+# Runs the built program, $PROGRAM, on a real disk, in an empty folder: holes, a kill during a
+# request, damage that leaves a file's time alone, and each exit code.
 set -eu
 
-echo '{"lessons": [{"file": "one.mp3", "seconds": 600}]}' > course.json
-"$PROGRAM" status course.json home > out
-diff - out <<END
-one.mp3: not started; 0:00 of 10:00 ready
-0 minutes ready
+demo=$(cd "$(dirname "$0")/../demo" && pwd)
+export LESSONS_FROM="$PWD/school" DEMO="$demo"
+
+fail() { echo "$*"; exit 1; }
+
+# Saves what the program prints in the files out and err, and checks its exit code.
+expect_exit() {
+  expected=$1
+  shift
+  code=0
+  "$PROGRAM" "$@" > out 2> err || code=$?
+  [ "$code" = "$expected" ] || fail "$*: expected exit code $expected, but got $code: $(cat err)"
+}
+
+expect_text() { grep -qF -- "$2" "$1" || fail "expected '$2' in $1, but got: $(cat "$1")"; }
+
+# Waits up to 30 seconds for a command to succeed.
+wait_until() {
+  for _ in $(seq 300); do
+    if "$@"; then return; fi
+    sleep 0.1
+  done
+  fail "timed out: $*"
+}
+
+mkdir school
+head -c 50000 /dev/urandom > school/phrases.pdf
+head -c 70000 /dev/urandom > school/prices.pdf
+head -c 4M /dev/urandom > school/greetings.mp3
+head -c 6M /dev/urandom > school/numbers.mp3
+
+# This source hangs a third of the way into the second lesson.
+cat > tunnel <<'END'
+#!/bin/sh
+if [ "$1 $2" = "numbers.mp3 2097152" ]; then
+  sleep 60 &
+  echo $! > hung
+  wait
+fi
+exec "$DEMO/folder-source" "$@"
 END
+chmod +x tunnel
+
+"$PROGRAM" fetch "$demo/course.json" home --source ./tunnel --patience 0s > progress &
+fetching=$!
+wait_until test -s hung
+expect_exit 3 fetch "$demo/course.json" home --source ./tunnel
+expect_text err 'another fetch is using the folder'
+kill -9 $fetching
+wait $fetching || true
+wait_until test ! -e "/proc/$(cat hung)"
+expect_text progress '6 minutes ready'
+
+expect_exit 0 status "$demo/course.json" home
+diff - out <<END
+finished/phrases.pdf: complete
+finished/greetings.mp3: complete; 4:00 of 4:00 ready
+finished/prices.pdf: complete
+partial/numbers.mp3: bytes 0-2097151 of 6291456; 2:00 of 6:00 ready
+6 minutes ready
+END
+
+[ "$(stat -c %s home/partial/numbers.mp3)" = 6291456 ] || fail "it isn't its full size"
+[ "$(du -k home/partial/numbers.mp3 | cut -f1)" -lt 2200 ] || fail "its hole takes space"
+
+expect_exit 1 fetch "$demo/course.json" home --source ./tunnel --timeout 200ms --patience 0s
+expect_text err 'timed out'
+expect_exit 0 fetch "$demo/course.json" home --source "$demo/folder-source"
+diff -r school home/finished
+
+touch -r home/finished/greetings.mp3 stamp
+printf 'bit rot' | dd of=home/finished/greetings.mp3 bs=1 seek=3200000 conv=notrunc status=none
+touch -r stamp home/finished/greetings.mp3
+expect_exit 0 status "$demo/course.json" home --recheck
+expect_text out '3 minutes ready'
+expect_exit 0 fetch "$demo/course.json" home --source "$demo/folder-source" --recheck
+diff -r school home/finished
+
+expect_exit 2 fetch "$demo/course.json" home --source ./missing
+expect_text err "can't run the source"
+expect_exit 2 fetch "$demo/course.json" home --source ./tunnel --piece-kib 6
+expect_exit 2 status missing.json home
