@@ -11,6 +11,9 @@ pub data Shelf { folder: Path }
 // Another fetch is using the folder.
 pub data Busy {}
 
+// A fetch that was just killed can hold its lock a moment longer, through a child it was starting.
+const lock_wait = 2s
+
 pub fn Shelf.partial(self, name: Str) -> Path { "{@folder}/partial/{name}" }
 
 pub fn Shelf.finished(self, name: Str) -> Path { "{@folder}/finished/{name}" }
@@ -23,7 +26,7 @@ pub fn Shelf.scratch(self) -> Path { "{@folder}/partial/.copy" }
 // Makes the folders, and keeps other fetches out until the lock is dropped or the process ends.
 pub fn Shelf.take_over(self) -> io.Lock {
   io.make_folders(@folder)
-  lock = io.lock("{@folder}/", 0s) catch io.Error { reason: :busy, .. } { fail Busy {} }
+  lock = io.lock("{@folder}/", lock_wait) catch io.Error { reason: :busy, .. } { fail Busy {} }
   for part in ["partial", "finished", "records", "set-aside"] {
     io.make_folders("{@folder}/{part}")
   }
