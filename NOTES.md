@@ -16,3 +16,23 @@
 4. The next piece fetched is the one that my study time is waiting for.
 5. Shutting the laptop costs me at most the piece that was on its way.
 6. A finished file is never overwritten or deleted, since I may have written in it.
+
+## Other rules
+- Counting starts at the first lesson in the list, and a deleted file is fetched again. To move on
+  from a lesson you've studied, take it off the list. Files that aren't listed are left alone.
+- Names have no folders in them, and don't begin with `.`, `-` or `+`. A lesson is listed once, but
+  lessons may share a worksheet. An unknown field in the list is refused.
+- An empty lesson gives no minutes, and doesn't interrupt the count.
+- A finished file is checked for revisions once in each fetch, one file after each piece. An
+  unfinished one is checked with each of its pieces. A new size counts as a new revision.
+- A lesson stops counting as soon as its revision is noticed, though the old copy is in set-aside/.
+- A file that the source lacks, or that's revised three times in one fetch, is left for another
+  time, and the rest go on. If it was already finished, it still counts.
+- A piece that gets no answer is asked for again every two seconds, and later pieces wait for it.
+  The fetch stops after 30 minutes with no answer, or as `--patience` says.
+- Stored pieces are read again only if the file's size or time has changed, or work on it was cut
+  short. Damage that changes neither is found only by `--recheck`.
+- A finished file whose fetched bytes were changed stops counting, and the next fetch sets it aside
+  and restores it. One that was only added to at its end stays, and counts.
+- Mending a gap in the middle of a file takes room for a second copy of it.
+- A file keeps the piece size that it was started with.
