@@ -121,6 +121,17 @@ fn Fetcher.attempt(edit self, step: Step) -> source.Failure? {
 
 // Starts the file afresh, unless what's stored is of this revision.
 fn Fetcher.follow(edit self, name: Str, edition: Edition) {
+  claim if succeeds {
+    @stock.files.get(name) is some(stored)
+      and stored.layout.edition.revision == edition.revision
+      and stored.layout.edition.size == edition.size
+  }
+
+  // What's stored is only thrown away for a revision.
+  claim if (old @stock).files.get(name) is some(stored) and stored.layout.edition == edition {
+    succeeds and identical(self, old self) and Filling.begin never called
+  }
+
   if @stock.files.get(name) is some(stored) {
     if stored.layout.edition == edition { return }
     Log.line("{name}: revised, so it starts again")

@@ -103,6 +103,24 @@ test "a lesson that's revised partway through starts again" with scenarios {
   })
 }
 
+test "a new size is a new revision, even under the same name" with scenarios {
+  with_tool(() => {
+    Publisher.stop_numbering_revisions()
+    is_finished = each(true, false)
+    if not is_finished { Publisher.lose_signal_after(2) }
+    expect run_fetch().exit_code == if is_finished { 0 } else { 1 }
+
+    earlier = Publisher.current("one")
+    Publisher.regain_signal()
+    Publisher.publish("one", each(12_287, 12_289, 4096))
+    fetched = run_fetch()
+    expect fetched.exit_code == 0
+    expect fetched.stderr.starts_with("\"one\": revised, so it starts again\n")
+    expect read_file_bytes("home/set-aside/1/one") == if is_finished { earlier } else { none }
+    expect_whole_course()
+  })
+}
+
 test "a worksheet that the source lacks holds up the minutes, but not the rest" with scenarios {
   with_tool(() => {
     Publisher.withdraw("sheet")

@@ -23,6 +23,7 @@ pub shared type FakePublisher {
   pub pieces: List<Text> = [],
   pub answers_left: Int? = none,
   pub coming_revisions: List<ComingRevision> = [],
+  pub fixed_revision: Int? = none,
 }
 
 pub data ComingRevision { answers_left: Int, name: Text, size: Size }
@@ -37,6 +38,9 @@ pub fn FakePublisher.withdraw(edit self, name: Str) { _ = @revisions.swap_remove
 pub fn FakePublisher.revise_after(edit self, answers: Int, name: Str, size: Size) {
   @coming_revisions.push(ComingRevision { answers_left: answers, name, size })
 }
+
+// From now on every answer names the first revision, whatever is published.
+pub fn FakePublisher.stop_numbering_revisions(edit self) { @fixed_revision = 1 }
 
 pub fn FakePublisher.lose_signal_after(edit self, answers: Int) { @answers_left = answers }
 
@@ -65,6 +69,6 @@ pub FakePublisher is Publisher {
     bytes = @current(name)
     if length > 0 { @pieces.push("{name} {start / piece_size}") }
     range = bytes[min(start, bytes.size)..min(start + length, bytes.size)]
-    (0, concat(["{bytes.size} r{revision}\n", range]))
+    (0, concat(["{bytes.size} r{@fixed_revision else revision}\n", range]))
   }
 }
