@@ -55,6 +55,11 @@ pub fn Inventory.add(edit self, index: Int, digest: Digest) {
     @digests.has(other) == (other == index or (old @digests).has(other))
   }
 
+  claim @digests.get(index) == digest
+  claim every other: Int {
+    other == index or @digests.get(other) == (old @digests).get(other)
+  }
+
   @digests[index] = digest
   while @digests.has(@first_gap) { @first_gap += 1 }
 }

@@ -1,7 +1,7 @@
 // Finds out which pieces of a file can be trusted, and changes nothing.
 import io
-import ./inventory { Inventory, Layout, digest_of }
-import ./record { Mark, Stamp }
+import ./inventory { Digest, Inventory, Layout, digest_of }
+import ./record { Mark, Record, Stamp }
 import ./shelf { Shelf }
 
 pub type Place = partial | finished
@@ -23,6 +23,21 @@ pub data Survey {
 // the file may have been written since its last stamp, or if `rereads` asks for that.
 pub fn survey(shelf: Shelf, name: Str, rereads: Bool) -> Survey? {
   claim never uses files except [files.read]
+  claim before io.read(path, _) { path == shelf.record(name) }
+  claim before record.decode(log) {
+    any io.read(_, _) returned saved { saved == log }
+  }
+
+  claim if succeeds and result is some(found) {
+    found.file.name == match found.place {
+      :partial => shelf.partial(name).display()
+      :finished => shelf.finished(name).display()
+    }
+  }
+
+  claim if succeeds and result is some(found) {
+    any record.decode(_) returned some(recorded) { is_borne_out(found, recorded, rereads) }
+  }
 
   log = io.read(shelf.record(name)) catch io.Error { reason: :missing, .. } { return none }
   recorded = try record.decode(log)
@@ -34,6 +49,12 @@ pub fn survey(shelf: Shelf, name: Str, rereads: Bool) -> Survey? {
 
   var intact = Inventory(recorded.inventory.layout)
   for index, digest in recorded.inventory.digests {
+    invariant intact.layout == recorded.inventory.layout
+    invariant every kept, kept_digest in intact.digests {
+      recorded.inventory.digests.get(kept) == kept_digest
+        and was_read_back(file, recorded.inventory.layout, kept, kept_digest)
+    }
+
     if read_piece(file, intact.layout, Mark { index, digest }) is not none {
       intact.add(index, digest)
     }
@@ -42,6 +63,30 @@ pub fn survey(shelf: Shelf, name: Str, rereads: Bool) -> Survey? {
   lost = recorded.inventory.digests.size - intact.digests.size
   is_at_rest = is_untouched and lost == 0
   Survey { place, file, inventory: intact, lost, doubtful: recorded.doubtful, is_at_rest }
+}
+
+// A piece is trusted only if it's recorded, and either it was read back or its file is unchanged.
+spec fn is_borne_out(found: Survey, recorded: Record, rereads: Bool) -> Bool {
+  is_unchanged = any io.File.stat(file) returned stat {
+    file.name == found.file.name
+      and recorded.stamp is some(stamp)
+      and stamp.size == stat.size
+      and stamp.modified == stat.modified
+  }
+
+  found.inventory.layout == recorded.inventory.layout
+    and (is_unchanged or not found.is_at_rest)
+    and every index, digest in found.inventory.digests {
+      recorded.inventory.digests.get(index) == digest
+        and ((is_unchanged and not rereads)
+          or was_read_back(found.file, found.inventory.layout, index, digest))
+    }
+}
+
+spec fn was_read_back(file: io.File, layout: Layout, index: Int, digest: Digest) -> Bool {
+  any io.File.read_exact(source, at, _) returned some(bytes) {
+    source.name == file.name and at == index * layout.piece_size and digest_of(bytes) == digest
+  }
 }
 
 // Looks in the order that a file moves, so that it finds one that a fetch is finishing.
@@ -57,6 +102,7 @@ fn open_if_there(path: Path) -> io.File? {
 // Returns a piece's bytes, if they're the ones that were fetched.
 pub fn read_piece(file: io.File, layout: Layout, mark: Mark) -> List<u8>? {
   claim if succeeds and result is some(bytes) { digest_of(bytes) == mark.digest }
+  claim if succeeds and result is not none { was_read_back(file, layout, mark.index, mark.digest) }
 
   range = layout.range_of(mark.index)
   bytes = try file.read_exact(range.start, range.size())

@@ -1,5 +1,5 @@
 import file_details
-import system { FakeDisk }
+import system { FakeDisk, FileTime }
 import ./filling { Filling }
 import ./samples { layout_of, piece_of }
 
@@ -17,6 +17,8 @@ fn fill(pieces: [Int]) -> Filling {
 }
 
 fn look(rereads: Bool = false) -> Survey { survey(home(), "a", rereads) else panic("no survey") }
+
+fn time_at(nanoseconds: Int) -> FileTime { FileTime.from_seconds(1_800_000_000, nanoseconds) }
 
 test "a file at rest is trusted, wherever it is" {
   _ = fill([0, 1, 2])
@@ -61,4 +63,32 @@ test "rereading finds damage that left the stamp alone" {
   expect look().lost == 0
   found = look(rereads: true)
   expect found.inventory.digests.keys() == [0, 2] and found.lost == 1 and not found.is_at_rest
+}
+
+test "a file that was cut short with its time kept isn't trusted" {
+  _ = fill([0, 1, 2])
+  place = each(Place.all)
+  if place is :finished { home().finish("a") }
+  path = if place is :finished { home().finished("a") } else { home().partial("a") }
+  modified = io.stat(path)?.modified else panic("no file")
+  io.open_to_write(path).resize(size - 1)
+  file_details.set_times(path, modified, modified)
+  found = look()
+  expect found.inventory.digests.keys() == [0, 1] and found.lost == 1 and not found.is_at_rest
+}
+
+test "a change of a nanosecond, in either direction, has the pieces read again" {
+  _ = fill([0, 1, 2])
+  file_details.set_times("course/partial/a", time_at(5), time_at(5))
+  _ = Filling.resume(home(), "a", look().inventory)
+  io.open_to_write("course/partial/a").write_at(5000, [0])
+  changed = time_at(each(4, 6))
+  file_details.set_times("course/partial/a", changed, changed)
+  expect look().inventory.digests.keys() == [0, 2]
+}
+
+test "a file that can't be read isn't taken for a missing one" {
+  _ = fill([0])
+  Fs.denied = [each("course/records/a", "course/partial/a")]
+  expect survey(home(), "a", false) fails io.Error { reason: :denied, .. }
 }
