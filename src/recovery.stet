@@ -16,6 +16,7 @@ pub data Recovered { inventory: Inventory, filling: Filling? }
 
 // Returns none if nothing is known of the file.
 pub fn recover(shelf: Shelf, name: Str, rereads: Bool) -> Recovered? {
+  shelf.complete_move(name)
   found = try survey.survey(shelf, name, rereads)
   if found.place is :finished and found.inventory.is_complete() {
     if not found.is_at_rest {

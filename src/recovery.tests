@@ -76,3 +76,20 @@ test "a finished file that was only added to stays, and isn't read again" {
   expect io.read("home/finished/a").ends_with("my notes")
   expect survey.survey(home(), "a", false)?.is_at_rest == true
 }
+
+test "notes in a finished file are kept, wherever its move was cut short" {
+  // Without them, as on NFS, a move makes a link and then removes the old name.
+  Fs.supports_new_renames = each(false, true)
+  _ = fill([0, 1, 2])
+  changes = each(0..=8)
+  Disk.power_loss_after = changes
+  _ = home().finish("a") catch _ { expect changes < 8 }
+  Disk.restart(each(0..4))
+  if not io.exists("home/finished/a") { return }
+
+  is_at_end = each(true, false)
+  io.open_to_write("home/finished/a").write_at(if is_at_end { size } else { 9000 }, "my notes")
+  noted = io.read("home/finished/a")
+  expect recovered_pieces() == if is_at_end { [0, 1, 2] } else { [0, 1] }
+  expect io.read(if is_at_end { "home/finished/a" } else { "home/set-aside/1/a" }) == noted
+}

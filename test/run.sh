@@ -1,6 +1,6 @@
 #!/bin/sh
 # Runs the built program, $PROGRAM, on a real disk, in an empty folder: holes, a kill during a
-# request, damage that leaves a file's time alone, and each exit code.
+# request, damage that leaves a file's time alone, a file with two names, and each exit code.
 set -eu
 
 demo=$(cd "$(dirname "$0")/../demo" && pwd)
@@ -80,6 +80,12 @@ expect_exit 0 status "$demo/course.json" home --recheck
 expect_text out '3 minutes ready'
 expect_exit 0 fetch "$demo/course.json" home --source "$demo/folder-source" --recheck
 diff -r school home/finished
+
+# A move that's cut short can leave a file under both names.
+ln home/finished/prices.pdf home/partial/prices.pdf
+printf 'my notes' >> home/finished/prices.pdf
+expect_exit 0 fetch "$demo/course.json" home --source "$demo/folder-source"
+expect_text home/finished/prices.pdf 'my notes'
 
 expect_exit 2 fetch "$demo/course.json" home --source ./missing
 expect_text err "can't run the source"
