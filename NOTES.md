@@ -32,6 +32,9 @@
   The fetch stops after 30 minutes with no answer, or as `--patience` says.
 - Stored pieces are read again only if the file's size or time has changed, or work on it was cut
   short. Damage that changes neither is found only by `--recheck`.
+- If another program changes a partial file during a fetch, the fetch stops with exit code 3, and
+  the next one mends it. A change at the very moment that the fetch writes to that file looks like
+  its own, and is found only by `--recheck`.
 - A finished file whose fetched bytes were changed stops counting, and the next fetch sets it aside
   and restores it. One that was only added to at its end stays, and counts.
 - Mending a gap in the middle of a file takes room for a second copy of it.

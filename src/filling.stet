@@ -40,7 +40,16 @@ pub fn Filling.resume(shelf: Shelf, name: Str, inventory: Inventory) -> Filling 
 
 // Replaces a file's record. An earlier run's log is never added to, since its end may be torn, or
 // may read back and yet not be on disk.
-pub fn renew_record(shelf: Shelf, name: Str, path: Path, inventory: Inventory) -> (Encoder, Stamp) {
+//
+// `surveyed` is the stamp from before the pieces were read, if we haven't written since. A newer
+// one would vouch for whatever someone else wrote meanwhile.
+pub fn renew_record(
+  shelf: Shelf,
+  name: Str,
+  path: Path,
+  inventory: Inventory,
+  surveyed: Stamp? = none,
+) -> (Encoder, Stamp) {
   claim before io.save(_, _, _) {
     any io.File.sync(synced) returned _ { synced.name == path.display() }
   }
@@ -48,7 +57,7 @@ pub fn renew_record(shelf: Shelf, name: Str, path: Path, inventory: Inventory) -
   file = io.open(path)
   file.sync()
   io.sync_parent(path)
-  stamp = Stamp.of(file.stat())
+  stamp = surveyed else Stamp.of(file.stat())
   var encoder = Encoder()
   io.save(shelf.record(name), encoder.summary(inventory, stamp))
   (encoder, stamp)

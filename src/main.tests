@@ -1,4 +1,5 @@
 // These tests run the real main on a simulated machine.
+import sim
 import tasks
 import server/scenarios {
   CommandResult, power_loss, read_file_bytes, remove_file, run_command, start_command, wait,
@@ -331,5 +332,30 @@ test "two fetches and a status can run at once" with scenarios {
     expect seen.map(report => last_minutes(report.stdout)).is_sorted()
     expect Publisher.take_pieces().size == 6
     expect_whole_course()
+  })
+}
+
+test "a change that's made while a finished file is rechecked isn't overlooked" with scenarios {
+  set_time_limit(120s)
+  with_tool(() => {
+    expect run_fetch().exit_code == 0
+    Publisher.lose_signal_after(0)
+    var changed = Publisher.current("one") + "my notes".bytes
+    write_file("home/finished/one", changed)
+
+    changed[0] = 0
+    operation = each(1..=120)
+    (_, change) = sim.pause_at_file_operation(
+      operation,
+      1m,
+      () => run_fetch(),
+      _ => {
+        wait(1s)
+        write_file("home/finished/one", changed)
+      },
+    )
+
+    if operation == 120 { expect change is none }  // So no operation was left out.
+    if change is not none { expect status().stdout.ends_with("\n0 minutes ready\n") }
   })
 }

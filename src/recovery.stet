@@ -6,7 +6,7 @@
 import io
 import ./filling { Filling }
 import ./inventory { Inventory }
-import ./record { Mark }
+import ./record { Mark, Stamp }
 import ./shelf { Shelf }
 import ./source { Answer }
 import ./survey { Survey, read_piece }
@@ -20,7 +20,7 @@ pub fn recover(shelf: Shelf, name: Str, rereads: Bool) -> Recovered? {
   found = try survey.survey(shelf, name, rereads)
   if found.place is :finished and found.inventory.is_complete() {
     if not found.is_at_rest {
-      _ = filling.renew_record(shelf, name, shelf.finished(name), found.inventory)
+      _ = filling.renew_record(shelf, name, shelf.finished(name), found.inventory, found.stamp)
     }
 
     return Recovered { inventory: found.inventory, filling: none }
@@ -53,6 +53,12 @@ fn read_doubtful(found: Survey) -> Answer? {
 
 // Leaves a file in partial/ that has the inventory's pieces, and holes everywhere else.
 fn keep_only_inventory(shelf: Shelf, name: Str, found: Survey) {
+  // Our next stamp would hide what someone else wrote while the pieces were read.
+  if found.place is :partial
+      and io.stat(shelf.partial(name)).map(stat => Stamp.of(stat)) != found.stamp {
+    fail found.file.error(:changed)
+  }
+
   if found.place is :partial and found.is_at_rest { return }
   if found.place is :partial and found.inventory.digests.size == found.inventory.first_gap {
     cut_back(shelf.partial(name), found.inventory)

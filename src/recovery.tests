@@ -1,4 +1,5 @@
 import system { FakeDisk }
+import tasks
 import ./samples { contents, layout_of, piece_of, piece_size }
 
 with Fs, Disk, FileInfo, FileControl = FakeDisk.new()
@@ -92,4 +93,13 @@ test "notes in a finished file are kept, wherever its move was cut short" {
   noted = io.read("home/finished/a")
   expect recovered_pieces() == if is_at_end { [0, 1, 2] } else { [0, 1] }
   expect io.read(if is_at_end { "home/finished/a" } else { "home/set-aside/1/a" }) == noted
+}
+
+test "a change that's made while a partial file is rechecked stops the recovery" {
+  stored: List<Int> = if each(false, true) { [0, 2] } else { [0] }
+  if each(false, true) { fail_a_sync(stored) } else { _ = fill(stored) }
+  found = survey.survey(home(), "a", true) else panic("nothing is known")
+  _ = tasks.sleep(1s)  // A write in the same tick of the clock leaves the stamp alone.
+  io.open_to_write("home/partial/a").write_at(0, "mine")
+  expect keep_only_inventory(home(), "a", found) fails io.Error { reason: :changed, .. }
 }

@@ -9,6 +9,7 @@ pub type Place = partial | finished
 // - `inventory`: the recorded pieces that are still there.
 // - `lost`: how many recorded pieces aren't.
 // - `doubtful`: a piece that was being written. It may read back and yet not be on disk.
+// - `stamp`: how the file looked before any piece was read.
 // - `is_at_rest`: the file is just as its record says, with no work cut short.
 pub data Survey {
   place: Place,
@@ -16,6 +17,7 @@ pub data Survey {
   inventory: Inventory,
   lost: Int = 0,
   doubtful: Mark? = none,
+  stamp: Stamp,
   is_at_rest: Bool,
 }
 
@@ -42,9 +44,10 @@ pub fn survey(shelf: Shelf, name: Str, rereads: Bool) -> Survey? {
   log = io.read(shelf.record(name)) catch io.Error { reason: :missing, .. } { return none }
   recorded = try record.decode(log)
   (place, file) = try open(shelf, name)
-  is_untouched = recorded.stamp == Stamp.of(file.stat())
+  stamp = Stamp.of(file.stat())
+  is_untouched = recorded.stamp == stamp
   if is_untouched and not rereads {
-    return Survey { place, file, inventory: recorded.inventory, is_at_rest: true }
+    return Survey { place, file, inventory: recorded.inventory, stamp, is_at_rest: true }
   }
 
   var intact = Inventory(recorded.inventory.layout)
@@ -62,7 +65,7 @@ pub fn survey(shelf: Shelf, name: Str, rereads: Bool) -> Survey? {
 
   lost = recorded.inventory.digests.size - intact.digests.size
   is_at_rest = is_untouched and lost == 0
-  Survey { place, file, inventory: intact, lost, doubtful: recorded.doubtful, is_at_rest }
+  Survey { place, file, inventory: intact, lost, doubtful: recorded.doubtful, stamp, is_at_rest }
 }
 
 // A piece is trusted only if it's recorded, and either it was read back or its file is unchanged.
