@@ -5,7 +5,7 @@
 // is turned back into a hole, and a doubtful piece that passes its check is stored like a new one.
 import io
 import ./filling { Filling }
-import ./inventory { Inventory }
+import ./inventory { Digest, Inventory, Layout, digest_of }
 import ./record { Mark, Stamp }
 import ./shelf { Shelf }
 import ./source { Answer }
@@ -78,6 +78,25 @@ fn cut_back(path: Path, inventory: Inventory) {
 }
 
 fn copy_pieces(shelf: Shelf, name: Str, found: Survey) {
+  claim before io.File.write_at(file, at, bytes) {
+    file.name == shelf.scratch().display() and any index, digest in found.inventory.digests {
+      at == index * found.inventory.layout.piece_size and digest_of(bytes) == digest
+    }
+  }
+
+  // The old record still names these pieces, so they're on disk before the copy takes its place.
+  claim before io.rename(from, to, durable) {
+    from == shelf.scratch()
+      and to == shelf.partial(name)
+      and durable
+      and (every index, digest in found.inventory.digests {
+        was_copied(found.inventory.layout, index, digest)
+      })
+      and after io.File.write_at(file, _, _) returned _ {
+        any io.File.sync(synced) returned _ { synced.name == file.name }
+      }
+  }
+
   layout = found.inventory.layout
   io.remove(shelf.scratch())
   fresh = io.create_new(shelf.scratch(), replacing: none)
@@ -91,4 +110,10 @@ fn copy_pieces(shelf: Shelf, name: Str, found: Survey) {
   fresh.sync()
   fresh.close()
   io.rename(shelf.scratch(), shelf.partial(name))
+}
+
+spec fn was_copied(layout: Layout, index: Int, digest: Digest) -> Bool {
+  any io.File.write_at(_, at, bytes) returned _ {
+    at == index * layout.piece_size and digest_of(bytes) == digest
+  }
 }

@@ -59,6 +59,28 @@ test "a power cut during recovery loses no stored piece" {
   expect io.read("home/partial/a") == with_holes(pieces)
 }
 
+test "whenever the power fails, a mended copy has the pieces that it was given" {
+  _ = fill([0, 1, 2])
+  home().finish("a")
+  _ = tasks.sleep(1s)
+  io.open_to_write("home/finished/a").write_at(5000, "my notes")
+  io.sync("home/finished/a")
+
+  changes = each(0..=40)
+  Disk.power_loss_after = changes
+  _ = recover(home(), "a", false) catch _ { expect changes < 40 }
+  Disk.restart(each(0..6))
+  if io.exists("home/partial/a") { expect io.read("home/partial/a") == with_holes([0, 2]) }
+  expect recovered_pieces() == [0, 2]
+}
+
+test "a piece that changes after its recheck isn't copied" {
+  _ = fill([0, 2])
+  found = survey.survey(home(), "a", true) else panic("nothing is known")
+  io.open_to_write("home/partial/a").write_at(9000, "mine")
+  expect copy_pieces(home(), "a", found) fails io.Error { reason: :changed, .. }
+}
+
 test "a finished file that was changed is set aside, and its good pieces are used again" {
   _ = fill([0, 1, 2])
   home().finish("a")
