@@ -31,6 +31,8 @@ pub fn parse(text: [u8]) -> Course { json.decode_strict<Course>(text) }
 // Lists each file once, in the order that study needs them: a lesson's worksheets, and then the
 // lesson.
 pub fn Course.files(self) -> List<FileName> {
+  claim every later, name in result { not result[..later].has(name) }
+
   var files = Set<FileName>()
   for lesson in @lessons {
     files.extend(lesson.worksheets)

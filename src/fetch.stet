@@ -24,7 +24,6 @@ const max_restarts = 3
 
 const retry_pause = 2s
 
-// Each file in `stock` that isn't complete has a filling.
 type Fetcher {
   job: Job,
   stock: Stock = Stock {},
@@ -35,17 +34,32 @@ type Fetcher {
   silent_since: MonotonicTime? = none,
   reported_minutes: Int? = none,
 }
+  // The stock and a file's filling are of one revision, and have the same pieces.
+  claim every name, filling in @fillings {
+    @stock.files.get(name) is some(stored) and filling.fills(@job.shelf, name, stored)
+  }
+
+  claim every name, stored in @stock.files { stored.is_complete() or @fillings.has(name) }
 
 // Returns whether the whole course is there.
 pub fn run(take job: Job) -> Bool {
   _lock = job.shelf.take_over()
   var fetcher = Fetcher { job }
-  for name in fetcher.job.course.files() { fetcher.take_stock(name) }
+  names = fetcher.job.course.files()
+  for position, name in names {
+    invariant every later in position..names.size { not fetcher.stock.files.has(names[later]) }
+
+    fetcher.take_stock(name)
+  }
+
   fetcher.report_minutes()
   fetcher.fetch_all()
 }
 
 fn Fetcher.take_stock(edit self, name: FileName) {
+  proved require not @stock.files.has(name)
+  claim every other, _ in @stock.files { other == name or (old @stock).files.has(other) }
+
   recovered = recovery.recover(@job.shelf, name, @job.rereads) else return
   @stock.files[name] = recovered.inventory
   if recovered.filling is some(filling) { @fillings[name] = filling }
@@ -99,6 +113,11 @@ fn Fetcher.range_for(self, step: Step) -> Range {
 
 // Returns how the source failed, if it did.
 fn Fetcher.attempt(edit self, step: Step) -> source.Failure? {
+  // A file is only ever given what the source answered about that file.
+  claim before Filling.store(filling, answer) {
+    any Source.ask(_, asked, _, _) returned given { asked == filling.name and given == answer }
+  }
+
   name = step.file()
   range = @range_for(step)
   answer = @job.source.ask(name, range.start, range.size()) catch source.Failure(failure) {
@@ -144,9 +163,7 @@ fn Fetcher.follow(edit self, name: Str, edition: Edition) {
 }
 
 fn Fetcher.finish_if_complete(edit self, name: Str) {
-  if @stock.is_complete(name) and @fillings.swap_remove(name) is not none {
-    @job.shelf.finish(name)
-  }
+  if @stock.is_complete(name) and @fillings.swap_remove(name) is some(filling) { filling.finish() }
 }
 
 fn Fetcher.give_up(edit self, name: Str, reason: LogLine) {

@@ -6,21 +6,35 @@ import ./shelf { Shelf }
 import ./source { Answer }
 
 // A file in partial/ that's ready for more pieces. Don't use it again after a failure.
+// `pieces` are those that the file held when it was resumed, and those that were stored since.
 pub type Filling {
-  shelf: Shelf,
-  name: Text,
+  pub readonly shelf: Shelf,
+  pub readonly name: Text,
   pub readonly layout: Layout,
+  pub readonly pieces: ProofOnly<List<Int>>,
   encoder: Encoder,
   stamp: Stamp,
 }
 
+// This is the filling of that file, and it has the inventory's revision and just its pieces.
+pub spec fn Filling.fills(self, shelf: Shelf, name: Str, inventory: Inventory) -> Bool {
+  @shelf == shelf
+    and @name == name
+    and @layout == inventory.layout
+    and every index: Int { @pieces.has(index) == inventory.digests.has(index) }
+}
+
 // Starts a revision in a new file that's all one hole, so nothing of another revision is in it.
 pub fn Filling.begin(shelf: Shelf, name: Str, layout: Layout) -> Filling {
-  claim if succeeds { result.layout == layout }
+  claim if succeeds { result.fills(shelf, name, Inventory(layout)) }
 
   // The old record goes first, or a crash could leave it describing the new file.
   claim before io.create_new(_, _) {
     any io.remove(removed, _) returned _ { removed == shelf.record(name) }
+  }
+
+  claim before Filling.resume(_, _, _) {
+    any io.create_new(created, _) returned _ { created == shelf.partial(name) }
   }
 
   shelf.set_aside(name)
@@ -32,10 +46,17 @@ pub fn Filling.begin(shelf: Shelf, name: Str, layout: Layout) -> Filling {
 
 // Carries on with a file that's known to hold the inventory's pieces.
 pub fn Filling.resume(shelf: Shelf, name: Str, inventory: Inventory) -> Filling {
-  claim if succeeds { result.layout == inventory.layout }
+  claim if succeeds { result.fills(shelf, name, inventory) }
 
   (encoder, stamp) = renew_record(shelf, name, shelf.partial(name), inventory)
-  Filling { shelf, name, layout: inventory.layout, encoder, stamp }
+  Filling {
+    shelf,
+    name,
+    layout: inventory.layout,
+    pieces: proof_only(inventory.digests.keys()),
+    encoder,
+    stamp,
+  }
 }
 
 // Replaces a file's record. An earlier run's log is never added to, since its end may be torn, or
@@ -66,8 +87,28 @@ pub fn renew_record(
 // Returns the mark to add to the inventory, or none if the answer isn't one of this file's pieces.
 // An answer from another revision never is.
 pub fn Filling.store(edit self, answer: Answer) -> Mark? {
-  claim @layout == old @layout
-  claim if succeeds and result is some(mark) { @layout.has_piece(mark.index) }
+  claim @shelf == old @shelf and @name == old @name and @layout == old @layout
+  claim if succeeds and result is some(mark) {
+    @layout.has_piece(mark.index)
+      and answer.edition == @layout.edition
+      and mark.digest == digest_of(answer.bytes)
+      and is_on_disk(old self, mark, answer.bytes)
+      and @pieces == old @pieces + [mark.index]
+  } else {
+    @pieces == old @pieces
+  }
+
+  // A whole piece of this revision is never turned away.
+  claim every index in 0..@layout.piece_count() {
+    range = @layout.range_of(index)
+    if succeeds
+        and answer.edition == @layout.edition
+        and answer.start == range.start
+        and answer.bytes.size == range.size() {
+      result?.index == index
+    }
+  }
+
   claim before io.File.write_at(_, at, bytes) {
     answer.edition == old @layout.edition and at == answer.start and bytes == answer.bytes
   }
@@ -98,7 +139,16 @@ pub fn Filling.store(edit self, answer: Answer) -> Mark? {
   @stamp = Stamp.of(file.stat())
   log.add(@encoder.line(:stored(mark)) + @encoder.line(:at_rest(@stamp)))
   log.sync()
+  @pieces = proof_only(@pieces + [mark.index])
   mark
+}
+
+// Moves the file to finished/.
+pub fn Filling.finish(take self) {
+  proved require every at in 0..@layout.edition.size { @pieces.has(at / @layout.piece_size) }
+  claim before Shelf.finish(shelf, name) { shelf == @shelf and name == @name }
+
+  @shelf.finish(@name)
 }
 
 spec fn is_on_disk(filling: Filling, mark: Mark, piece: [u8]) -> Bool {

@@ -5,9 +5,13 @@ import io
 import system
 import ./course { Course }
 import ./fetch
+import ./filling { Filling }
 import ./shelf { Shelf }
 import ./source { CannotRun, Source }
 import ./status
+
+// Only a file that has all its pieces reaches finished/.
+claim never uses Shelf.finish except [Filling.finish]
 
 // Fetches a course piece by piece, most useful beginnings first, and survives being killed.
 type Command =

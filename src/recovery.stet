@@ -16,6 +16,20 @@ pub data Recovered { inventory: Inventory, filling: Filling? }
 
 // Returns none if nothing is known of the file.
 pub fn recover(shelf: Shelf, name: Str, rereads: Bool) -> Recovered? {
+  claim if succeeds and result is some(recovered) {
+    if recovered.filling is some(resumed) {
+      resumed.fills(shelf, name, recovered.inventory)
+    } else {
+      recovered.inventory.is_complete()
+    }
+  }
+
+  // Apart from a piece that's stored afresh, it goes on with just what the survey found.
+  claim before Filling.resume(_, _, inventory) { was_surveyed(shelf, name, rereads, inventory) }
+  claim if succeeds and result is some(recovered) and recovered.filling is none {
+    was_surveyed(shelf, name, rereads, recovered.inventory)
+  }
+
   shelf.complete_move(name)
   found = try survey.survey(shelf, name, rereads)
   if found.place is :finished and found.inventory.is_complete() {
@@ -42,6 +56,12 @@ pub fn recover(shelf: Shelf, name: Str, rereads: Bool) -> Recovered? {
   }
 
   Recovered { inventory, filling: resumed }
+}
+
+spec fn was_surveyed(shelf: Shelf, name: Str, rereads: Bool, inventory: Inventory) -> Bool {
+  any survey.survey(shelf: place, name: file, rereads: again) returned some(found) {
+    place == shelf and file == name and again == rereads and identical(found.inventory, inventory)
+  }
 }
 
 fn read_doubtful(found: Survey) -> Answer? {
