@@ -1,4 +1,6 @@
 // The fetch command: asks for the most useful piece, stores it, and goes on until none is left.
+import exec
+import io
 import tasks
 import ./agenda { Agenda, Step }
 import ./course { Course, FileName }
@@ -43,6 +45,37 @@ type Fetcher {
 
 // Returns whether the whole course is there.
 pub fn run(take job: Job) -> Bool {
+  // Only working files are ever written, replaced or deleted. A finished one can only be moved, by
+  // `rename_new`, which never replaces a file.
+  claim before io.open_to_write(path, _, _) { job.shelf.is_working_file(path) }
+  claim before io.create_new(path, _) { job.shelf.is_working_file(path) }
+  claim before io.save(path, _, _) { job.shelf.is_working_file(path) }
+  claim before io.remove(path, _) { job.shelf.is_working_file(path) }
+  claim before io.rename(from, to, _) {
+    job.shelf.is_working_file(from) and job.shelf.is_working_file(to)
+  }
+
+  claim before io.rename_new(from, to, durable) { durable and job.shelf.is_onward_move(from, to) }
+  claim never uses files except [
+    files.read,
+    io.open_to_write,
+    io.create_new,
+    io.save,
+    io.remove,
+    io.rename,
+    io.rename_new,
+    io.File.write_at,
+    io.File.add,
+    io.File.resize,
+    io.File.sync,
+    io.File.close,
+    io.make_folders,
+    io.lock,
+    io.sync,
+    io.sync_parent,
+    exec.run,
+  ]
+
   _lock = job.shelf.take_over()
   var fetcher = Fetcher { job }
   names = fetcher.job.course.files()

@@ -29,8 +29,9 @@ pub fn Filling.begin(shelf: Shelf, name: Str, layout: Layout) -> Filling {
   claim if succeeds { result.fills(shelf, name, Inventory(layout)) }
 
   // The old record goes first, or a crash could leave it describing the new file.
-  claim before io.create_new(_, _) {
-    any io.remove(removed, _) returned _ { removed == shelf.record(name) }
+  claim before io.create_new(created, _) {
+    created == shelf.partial(name)
+      and any io.remove(removed, _) returned _ { removed == shelf.record(name) }
   }
 
   claim before Filling.resume(_, _, _) {

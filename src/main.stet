@@ -10,6 +10,9 @@ import ./shelf { Shelf }
 import ./source { CannotRun, Source }
 import ./status
 
+// So the claims on `fetch.run` cover every change to a file.
+claim never uses files except [files.read, fetch.run]
+
 // Only a file that has all its pieces reaches finished/.
 claim never uses Shelf.finish except [Filling.finish]
 

@@ -20,8 +20,23 @@ pub fn Shelf.finished(self, name: Str) -> Path { "{@folder}/finished/{name}" }
 
 pub fn Shelf.record(self, name: Str) -> Path { "{@folder}/records/{name}" }
 
+fn Shelf.aside(self, number: Int, name: Str) -> Path { "{@folder}/set-aside/{number}/{name}" }
+
 // Where a new copy of a partial file is made. No course's file begins with a dot.
 pub fn Shelf.scratch(self) -> Path { "{@folder}/partial/.copy" }
+
+// A file in partial/ or records/, which is the program's and not the learner's.
+pub spec fn Shelf.is_working_file(self, path: Path) -> Bool {
+  path == @scratch() or any name: Text { path == @partial(name) or path == @record(name) }
+}
+
+// A file keeps its name, and goes from partial/ to finished/, or from there to set-aside/.
+pub spec fn Shelf.is_onward_move(self, from: Path, to: Path) -> Bool {
+  any name: Text {
+    (from == @partial(name) and to == @finished(name))
+      or (from == @finished(name) and any number: Int { to == @aside(number, name) })
+  }
+}
 
 // Makes the folders, and keeps other fetches out until the lock is dropped or the process ends.
 pub fn Shelf.take_over(self) -> io.Lock {
@@ -50,9 +65,9 @@ pub fn Shelf.set_aside(self, name: Str) {
   if not io.exists(@finished(name)) { return }
 
   var number = 1
-  while io.exists("{@folder}/set-aside/{number}/{name}") { number += 1 }
+  while io.exists(@aside(number, name)) { number += 1 }
   io.make_folders("{@folder}/set-aside/{number}")
-  io.rename_new(@finished(name), "{@folder}/set-aside/{number}/{name}")
+  io.rename_new(@finished(name), @aside(number, name))
   Log.line("{name}: the earlier copy is now in set-aside/{number}")
 }
 
