@@ -48,6 +48,9 @@ pub fn Filling.begin(shelf: Shelf, name: Str, layout: Layout) -> Filling {
 // Carries on with a file that's known to hold the inventory's pieces.
 pub fn Filling.resume(shelf: Shelf, name: Str, inventory: Inventory) -> Filling {
   claim if succeeds { result.fills(shelf, name, inventory) }
+  claim before renew_record(_, _, path, listed, _) {
+    path == shelf.partial(name) and identical(listed, inventory)
+  }
 
   (encoder, stamp) = renew_record(shelf, name, shelf.partial(name), inventory)
   Filling {
@@ -74,6 +77,16 @@ pub fn renew_record(
 ) -> (Encoder, Stamp) {
   claim before io.save(_, _, _) {
     any io.File.sync(synced) returned _ { synced.name == path.display() }
+  }
+
+  // The file's name is on disk too, and the record is of this file and these pieces.
+  claim before io.save(saved, log, durable) {
+    saved == shelf.record(name)
+      and durable
+      and (any io.sync_parent(named) returned _ { named == path })
+      and any Encoder.summary(_, listed, _) returned text {
+        identical(listed, inventory) and text.bytes == log
+      }
   }
 
   file = io.open(path)
@@ -117,6 +130,16 @@ pub fn Filling.store(edit self, answer: Answer) -> Mark? {
   // A piece is recorded as stored only after all of it was written in its place, and then synced.
   claim before Encoder.line(_, entry) {
     if entry is :stored(mark) { is_on_disk(old self, mark, answer.bytes) }
+  }
+
+  // Once it's returned, the record of it outlasts a power cut.
+  claim if succeeds and result is some(mark) {
+    (any Encoder.line(_, entry) returned _ { entry == :stored(mark) })
+      and io.File.add called
+      and after io.File.add(log, _) returned _ {
+        log.name == @shelf.record(@name).display()
+          and any io.File.sync(synced) returned _ { synced.name == log.name }
+      }
   }
 
   if answer.edition != @layout.edition { return none }

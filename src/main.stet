@@ -6,12 +6,20 @@ import system
 import ./course { Course }
 import ./fetch
 import ./filling { Filling }
+import ./recovery
 import ./shelf { Shelf }
 import ./source { CannotRun, Source }
 import ./status
 
 // So the claims on `fetch.run` cover every change to a file.
 claim never uses files except [files.read, fetch.run]
+
+// Pieces and records are only written by the functions that have claims about them.
+claim never uses io.File.write_at except [Filling.store, recovery.copy_pieces]
+claim never uses io.File.add except [Filling.store]
+claim never uses io.save except [filling.renew_record]
+claim never uses filling.renew_record except [Filling.resume, recovery.recover]
+claim never uses Filling.resume except [Filling.begin, recovery.recover]
 
 // Only a file that has all its pieces reaches finished/.
 claim never uses Shelf.finish except [Filling.finish]

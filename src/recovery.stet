@@ -26,6 +26,10 @@ pub fn recover(shelf: Shelf, name: Str, rereads: Bool) -> Recovered? {
 
   // Apart from a piece that's stored afresh, it goes on with just what the survey found.
   claim before Filling.resume(_, _, inventory) { was_surveyed(shelf, name, rereads, inventory) }
+  claim before filling.renew_record(_, _, _, inventory, _) {
+    was_surveyed(shelf, name, rereads, inventory)
+  }
+
   claim if succeeds and result is some(recovered) and recovered.filling is none {
     was_surveyed(shelf, name, rereads, recovered.inventory)
   }
