@@ -18,6 +18,14 @@ pub fn Agenda.add_check(edit self, name: FileName) { @unchecked.push_back(name) 
 
 // `wanted` is the file that study is waiting for. Returns none when there's nothing left to do.
 pub fn Agenda.next(edit self, wanted: FileName?) -> Step? {
+  claim if result is some(:piece(name)) { wanted == name }
+  claim (result is none)
+    == (wanted is none and (old @unchecked).is_empty() and (old @postponed).is_empty())
+
+  // A wanted piece waits for one check at most.
+  claim if wanted is some(name) and not old @is_check_due { result == :piece(name) }
+  claim not @is_check_due
+
   is_due = replace(edit @is_check_due, false)
   if (is_due or wanted is none) and @unchecked.pop_front() is some(name) { return :check(name) }
   if wanted is some(name) { return :piece(name) }

@@ -103,6 +103,15 @@ fn Fetcher.take_stock(edit self, name: FileName) {
 }
 
 fn Fetcher.fetch_all(edit self) -> Bool {
+  // Each piece that's asked for is of the first file that's wanted just then.
+  claim before Fetcher.attempt(fetcher, step) {
+    if step is :piece(name) {
+      fetcher.stock.next_file(fetcher.job.course.lessons, fetcher.given_up) == name
+    }
+  }
+
+  claim if succeeds and result { @stock.has_all(@job.course.lessons) }
+
   while @agenda.next(@stock.next_file(@job.course.lessons, @given_up)) is some(step) {
     asked_at = Clock.monotonic()
     failure = @attempt(step)
@@ -146,6 +155,21 @@ fn Fetcher.range_for(self, step: Step) -> Range {
 
 // Returns how the source failed, if it did.
 fn Fetcher.attempt(edit self, step: Step) -> source.Failure? {
+  proved require if step is :piece(name) { not @stock.is_complete(name) }
+
+  // It asks from the file's first missing byte, and for no more than one piece.
+  claim before Source.ask(_, asked, start, length) {
+    asked == step.file() and match step {
+      :check(_) => length == 0
+      :piece(name) => if (old @stock).files.get(name) is some(stored) {
+        start == stored.unbroken_bytes()
+          and length == min(stored.layout.piece_size, stored.layout.edition.size - start)
+      } else {
+        start == 0 and length == old @job.piece_size
+      }
+    }
+  }
+
   // A file is only ever given what the source answered about that file.
   claim before Filling.store(filling, answer) {
     any Source.ask(_, asked, _, _) returned given { asked == filling.name and given == answer }

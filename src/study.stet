@@ -44,6 +44,10 @@ spec fn Stock.has_worksheets(self, lesson: Lesson) -> Bool {
   every worksheet in lesson.worksheets { @has_every_byte(worksheet) }
 }
 
+pub spec fn Stock.has_all(self, lessons: [Lesson]) -> Bool {
+  every lesson in lessons { @has_worksheets(lesson) and @has_every_byte(lesson.file) }
+}
+
 // A lesson can be reached if it has its worksheets, and nothing is missing from those before it.
 spec fn Stock.can_reach(self, lessons: [Lesson], position: Int) -> Bool {
   0 <= position < lessons.size
@@ -94,14 +98,26 @@ spec fn Stock.holds_up_study(self, lessons: [Lesson], file: Str) -> Bool {
   }
 }
 
+spec fn Stock.is_done_with(self, lesson: Lesson, given_up: Set<Text>) -> Bool {
+  not @wants(lesson.file, given_up)
+    and every worksheet in lesson.worksheets { not @wants(worksheet, given_up) }
+}
+
 // The file to fetch from next. No piece of a later file adds any time until this one is complete.
 pub fn Stock.next_file(self, lessons: [Lesson], given_up: Set<Text>) -> FileName? {
   claim if result is some(file) { @wants(file, given_up) }
   claim if result is some(file) and given_up.is_empty() { @holds_up_study(lessons, file) }
   claim if result is none {
-    every lesson in lessons {
-      not @wants(lesson.file, given_up)
-        and every worksheet in lesson.worksheets { not @wants(worksheet, given_up) }
+    every lesson in lessons { @is_done_with(lesson, given_up) }
+  }
+
+  // Files that were given up don't disturb the order of the rest.
+  claim if result is some(file) {
+    any position, lesson in lessons {
+      (every earlier in lessons[..position] { @is_done_with(earlier, given_up) })
+        and (lesson.worksheets.has(file)
+          or (lesson.file == file
+            and every worksheet in lesson.worksheets { not @wants(worksheet, given_up) }))
     }
   }
 
