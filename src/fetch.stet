@@ -229,6 +229,10 @@ fn Fetcher.give_up(edit self, name: Str, reason: LogLine) {
 }
 
 fn Fetcher.report_minutes(edit self) {
+  claim before Console.print(line) {
+    line == status.total_line((old @stock).ready_minutes(old @job.course))
+  }
+
   minutes = @stock.ready_minutes(@job.course)
   if @reported_minutes != minutes { Console.print(status.total_line(minutes)) }
   @reported_minutes = minutes

@@ -9,7 +9,7 @@ import ./inventory { Digest, Inventory, Layout, digest_of }
 import ./record { Mark, Stamp }
 import ./shelf { Shelf }
 import ./source { Answer }
-import ./survey { Survey, read_piece }
+import ./survey { Survey, read_piece, was_surveyed }
 
 // `filling` is none if the file is in finished/.
 pub data Recovered { inventory: Inventory, filling: Filling? }
@@ -60,12 +60,6 @@ pub fn recover(shelf: Shelf, name: Str, rereads: Bool) -> Recovered? {
   }
 
   Recovered { inventory, filling: resumed }
-}
-
-spec fn was_surveyed(shelf: Shelf, name: Str, rereads: Bool, inventory: Inventory) -> Bool {
-  any survey.survey(shelf: place, name: file, rereads: again) returned some(found) {
-    place == shelf and file == name and again == rereads and identical(found.inventory, inventory)
-  }
 }
 
 fn read_doubtful(found: Survey) -> Answer? {

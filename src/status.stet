@@ -3,11 +3,21 @@ import ./course { Course }
 import ./inventory { Inventory }
 import ./shelf { Shelf }
 import ./study { Stock }
-import ./survey { Place }
+import ./survey { Place, was_surveyed }
 
 // Returns a line for each file, and then the total.
 pub fn report(course: Course, shelf: Shelf, rereads: Bool) -> Text {
   claim never uses files except [files.read]
+
+  // The total is worked out for this course, from what the surveys found and nothing else.
+  claim before Stock.ready_minutes(stock, counted) {
+    counted == course
+      and every name, stored in stock.files { was_surveyed(shelf, name, rereads, stored) }
+  }
+
+  claim if succeeds {
+    any Stock.ready_minutes(_, _) returned minutes { result.ends_with(total_line(minutes)) }
+  }
 
   var stock = Stock {}, places = Map<Text, Place>()
   for name in course.files() {

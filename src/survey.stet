@@ -68,6 +68,13 @@ pub fn survey(shelf: Shelf, name: Str, rereads: Bool) -> Survey? {
   Survey { place, file, inventory: intact, lost, doubtful: recorded.doubtful, stamp, is_at_rest }
 }
 
+// A survey of this file has found just these pieces.
+pub spec fn was_surveyed(shelf: Shelf, name: Str, rereads: Bool, inventory: Inventory) -> Bool {
+  any survey(shelf: place, name: file, rereads: again) returned some(found) {
+    place == shelf and file == name and again == rereads and identical(found.inventory, inventory)
+  }
+}
+
 // A piece is trusted only if it's recorded, and either it was read back or its file is unchanged.
 spec fn is_borne_out(found: Survey, recorded: Record, rereads: Bool) -> Bool {
   is_unchanged = any io.File.stat(file) returned stat {
