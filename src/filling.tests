@@ -1,4 +1,6 @@
+import file_details
 import system { FakeDisk }
+import tasks
 import ./samples { contents, holding, layout_of, piece_of, piece_size }
 
 with Fs, Disk, FileInfo, FileControl = FakeDisk.new()
@@ -63,6 +65,19 @@ test "someone else's write stops the filling" {
   var filling = begin()
   io.save("course/partial/a", "mine")
   expect filling.store(piece_of(size, 0)) fails io.Error { reason: :changed, .. }
+}
+
+test "so does a write that changes only the file's time, or only its size" {
+  var filling = begin()
+  modified = io.stat("course/partial/a")?.modified else panic("no file")
+  _ = tasks.sleep(1s)
+  keeps_time = each(false, true)
+  io.open_to_write("course/partial/a").write_at(if keeps_time { size } else { 0 }, "mine")
+  if keeps_time {
+    file_details.set_times("course/partial/a", modified, modified)
+  }
+
+  expect filling.store(piece_of(size, 1)) fails io.Error { reason: :changed, .. }
 }
 
 test "starting again keeps every file that was finished" {

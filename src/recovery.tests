@@ -74,6 +74,22 @@ test "whenever the power fails, a mended copy has the pieces that it was given" 
   expect recovered_pieces() == [0, 2]
 }
 
+test "a mended copy has its full size, even without its last piece" {
+  _ = fill([0, 1, 2])
+  home().finish("a")
+  io.open_to_write("home/finished/a").resize(9000)
+  expect recovered_pieces() == [0, 1]
+  expect io.read("home/partial/a") == with_holes([0, 1])
+}
+
+test "a partial file that's at rest isn't written or copied" {
+  _ = fill([0, 2])
+  before = io.stat("home/partial/a")
+  _ = tasks.sleep(1s)
+  expect recovered_pieces() == [0, 2]
+  expect io.stat("home/partial/a") == before
+}
+
 test "a piece that changes after its recheck isn't copied" {
   _ = fill([0, 2])
   found = survey.survey(home(), "a", true) else panic("nothing is known")

@@ -34,3 +34,30 @@ test "a partial file isn't removed because another is finished" {
   home().complete_move("a")
   expect io.exists("home/partial/a")
 }
+
+test "a move that a killed run didn't sync never loses the file" {
+  _ = home().take_over()
+  io.make_folders("home/set-aside/1")
+  moves: List<(Path, Path)> = [
+    (home().partial("a"), home().finished("a")),
+    (home().finished("a"), home().aside(1, "a")),
+  ]
+  (from, to) = moves[each(0, 1)]
+  io.save(from, "my notes")
+  io.rename_new(from, to, durable: false)
+
+  changes = each(0..=20)
+  Disk.power_loss_after = changes
+  _ = home().take_over() catch _ { expect changes < 20 }
+  Disk.restart(each(0..10))
+  expect io.exists(to) or (io.exists(from) and changes < 20)
+}
+
+test "a record that a killed run removed doesn't come back" {
+  _ = home().take_over()
+  io.save(home().record("a"), "of an old revision")
+  io.remove(home().record("a"), durable: false)
+  _ = home().take_over()
+  Disk.restart(0)
+  expect not io.exists(home().record("a"))
+}
