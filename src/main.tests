@@ -238,6 +238,94 @@ test "a fetch stops when its patience runs out" with scenarios {
   })
 }
 
+test "patience is half an hour, with a request every two seconds" with scenarios {
+  set_time_limit(120s)
+  with_tool(() => {
+    Publisher.lose_signal_after(0)
+    fetching = start_command("fetch course home --source get")
+    wait(21s)
+    expect Publisher.take_requests() == List.filled(11, Text("sheet 0"))
+    wait(29m + 35s)
+    expect fetching.exit_code() is none
+    expect fetching.wait_for_exit(10s) == 1
+  })
+}
+
+test "an answer between two tunnels renews the patience" with scenarios {
+  with_tool(() => {
+    Publisher.lose_signal_after(0)
+    fetching = start_command("fetch course home --source get --piece-kib 4 --patience 20s")
+    for _ in 0..3 {
+      wait(15s)
+      Publisher.lose_signal_after(1)
+    }
+
+    wait(15s)
+    Publisher.regain_signal()
+    expect fetching.wait_for_exit(3s) == 0
+    expect_whole_course()
+  })
+}
+
+test "each finished file is checked once, after a piece, and an unfinished one isn't"
+    with scenarios {
+  with_tool(() => {
+    Publisher.publish("two", 16_384)
+    Publisher.lose_signal_after(5)
+    expect run_fetch().exit_code == 1
+    _ = Publisher.take_requests()
+    Publisher.regain_signal()
+    expect run_fetch().exit_code == 0
+    expect Publisher.take_requests() == ["two 1", "sheet?", "two 2", "one?", "two 3"]
+  })
+}
+
+test "a check that gets no answer holds up no piece, and isn't forgotten" with scenarios {
+  with_tool(() => {
+    Publisher.lose_signal_after(1)
+    expect run_fetch().exit_code == 1
+    Publisher.regain_signal()
+    Publisher.stop_answering_about("sheet")
+    expect run_command("fetch course home --source get --patience 10s").exit_code == 1
+    expect Publisher.take_requests().last() == "sheet?"
+    expect_whole_course()
+  })
+}
+
+test "a file is left for another time at its third revision, unless that completes it"
+    with scenarios {
+  with_tool(() => {
+    (revisions, last_size, exit_code) = each((2, 12_288, 0), (3, 12_288, 1), (3, 0, 0))
+    for answers in 2..=revisions { Publisher.revise_after(answers, "one", 12_288) }
+    Publisher.revise_after(revisions + 1, "one", Size(last_size))
+    expect run_fetch().exit_code == exit_code
+    expect read_file_bytes("home/finished/one")
+      == if exit_code == 0 { Publisher.current("one") } else { none }
+  })
+}
+
+test "a file that was complete when its fetch was killed is finished without signal"
+    with scenarios {
+  with_tool(() => {
+    expect run_fetch().exit_code == 0
+    write_file("home/partial/one", Publisher.current("one"))
+    remove_file("home/finished/one")
+    Publisher.lose_signal_after(0)
+    expect run_fetch().exit_code == 1
+    expect_whole_course()
+  })
+}
+
+test "a fetch waits a moment for one that's ending" with scenarios {
+  with_tool(() => {
+    Publisher.lose_signal_after(0)
+    _ = start_command("fetch course home --source get --patience 1s")
+    wait(1s)
+    Publisher.regain_signal()
+    expect run_fetch().exit_code == 0
+  })
+}
+
 // Compares the disk with what was published, without the program's own checks.
 fn expect_honest_disk() {
   for name in names {

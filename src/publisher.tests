@@ -21,6 +21,8 @@ pub fn answer() -> u8 {
 pub shared type FakePublisher {
   pub revisions: Map<Text, List<List<u8>>> = Map(),
   pub pieces: List<Text> = [],
+  pub requests: List<Text> = [],
+  pub unreachable: Set<Text> = Set(),
   pub answers_left: Int? = none,
   pub coming_revisions: List<ComingRevision> = [],
   pub fixed_revision: Int? = none,
@@ -44,6 +46,8 @@ pub fn FakePublisher.stop_numbering_revisions(edit self) { @fixed_revision = 1 }
 
 pub fn FakePublisher.lose_signal_after(edit self, answers: Int) { @answers_left = answers }
 
+pub fn FakePublisher.stop_answering_about(edit self, name: Str) { @unreachable.add(name) }
+
 pub fn FakePublisher.regain_signal(edit self) { @answers_left = none }
 
 pub fn FakePublisher.current(self, name: Str) -> List<u8> {
@@ -53,8 +57,13 @@ pub fn FakePublisher.current(self, name: Str) -> List<u8> {
 // The pieces that were sent since the last call, each as a name and a number.
 pub fn FakePublisher.take_pieces(edit self) -> List<Text> { replace(edit @pieces, []) }
 
+// Every request since the last call, answered or not. One for no bytes is "NAME?".
+pub fn FakePublisher.take_requests(edit self) -> List<Text> { replace(edit @requests, []) }
+
 pub FakePublisher is Publisher {
   fn respond(edit self, name: Str, start: Int, length: Int) -> (u8, List<u8>) {
+    @requests.push(if length == 0 { "{name}?" } else { "{name} {start / piece_size}" })
+    if @unreachable.has(name) { return (7, []) }
     if @answers_left is some(left) {
       if left == 0 { return (7, []) }
       @answers_left = left - 1
