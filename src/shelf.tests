@@ -53,6 +53,22 @@ test "a move that a killed run didn't sync never loses the file" {
   expect io.exists(to) or (io.exists(from) and changes < 20)
 }
 
+// The fake disk keeps a move whichever of its folders is synced, so the test above can't see this.
+test "where a file goes is synced before where it came from" {
+  _ = home().take_over()
+  io.make_folders("home/set-aside/1")
+  earlier = Disk.open.calls.size
+  home().sync_moves()
+  opened = Disk.open.calls[earlier..].filter_map(call => if call.args.at is :path(path) {
+    path.display()
+  } else {
+    none
+  })
+
+  expect opened.last_items(4)
+    == ["home/set-aside/1", "home/finished", "home/partial", "home/records"]
+}
+
 test "a record that a killed run removed doesn't come back" {
   _ = home().take_over()
   io.save(home().record("a"), "of an old revision")
