@@ -92,6 +92,14 @@ pub fn run(take job: Job) -> Bool {
 fn Fetcher.take_stock(edit self, name: FileName) {
   proved require not @stock.files.has(name)
   claim every other, _ in @stock.files { other == name or (old @stock).files.has(other) }
+  claim if @stock.files.get(name) is some(stored) {
+    any recovery.recover(shelf, file, rereads) returned some(found) {
+      shelf == @job.shelf
+        and file == name
+        and rereads == @job.rereads
+        and identical(found.inventory, stored)
+    }
+  }
 
   recovered = recovery.recover(@job.shelf, name, @job.rereads) else return
   @stock.files[name] = recovered.inventory
@@ -175,6 +183,25 @@ fn Fetcher.attempt(edit self, step: Step) -> source.Failure? {
     any Source.ask(_, asked, _, _) returned given { asked == filling.name and given == answer }
   }
 
+  // After an answer, what's in stock is of the revision that it named.
+  claim if succeeds and result is none {
+    any Source.ask(_, _, _, _) returned given {
+      @stock.files.get(step.file())?.layout.edition == given.edition
+    }
+  }
+
+  // The stock gains only a piece that was stored.
+  claim every file, stored in @stock.files {
+    every index, _ in stored.digests {
+      ((old @stock).files.get(file) is some(had)
+          and had.layout == stored.layout
+          and had.digests.has(index))
+        or any Filling.store(filling, _) returned some(mark) {
+          filling.name == file and mark.index == index
+        }
+    }
+  }
+
   name = step.file()
   range = @range_for(step)
   answer = @job.source.ask(name, range.start, range.size()) catch source.Failure(failure) {
@@ -201,6 +228,11 @@ fn Fetcher.follow(edit self, name: Str, edition: Edition) {
     @stock.files.get(name) is some(stored)
       and stored.layout.edition.revision == edition.revision
       and stored.layout.edition.size == edition.size
+  }
+
+  claim every file, stored in @stock.files {
+    stored.digests.is_empty()
+      or ((old @stock).files.get(file) is some(had) and identical(had, stored))
   }
 
   // What's stored is only thrown away for a revision.
