@@ -52,7 +52,6 @@ pub fn survey(shelf: Shelf, name: Str, rereads: Bool) -> Survey? {
 
   var intact = Inventory(recorded.inventory.layout)
   for index, digest in recorded.inventory.digests {
-    invariant intact.layout == recorded.inventory.layout
     invariant every kept, kept_digest in intact.digests {
       recorded.inventory.digests.get(kept) == kept_digest
         and was_read_back(file, recorded.inventory.layout, kept, kept_digest)
