@@ -1,3 +1,4 @@
+import file_details
 import system { FakeDisk }
 import tasks
 import ./samples { contents, layout_of, piece_of, piece_size }
@@ -131,6 +132,15 @@ test "notes in a finished file are kept, wherever its move was cut short" {
   noted = io.read("home/finished/a")
   expect recovered_pieces() == if is_at_end { [0, 1, 2] } else { [0, 1] }
   expect io.read(if is_at_end { "home/finished/a" } else { "home/set-aside/1/a" }) == noted
+}
+
+test "notes are kept when a file whose move was cut short is renamed" {
+  _ = fill([0, 1, 2])
+  file_details.make_hard_link("home/partial/a", "home/finished/a")
+  io.open_to_write("home/finished/a").add("my notes")
+  io.rename("home/finished/a", "home/finished/my answers")
+  expect recovered_pieces() == [0, 1, 2]
+  expect io.read("home/finished/my answers").ends_with("my notes")
 }
 
 test "a change that's made while a partial file is rechecked stops the recovery" {
