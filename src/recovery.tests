@@ -143,6 +143,27 @@ test "notes are kept when a file whose move was cut short is renamed" {
   expect io.read("home/finished/my answers").ends_with("my notes")
 }
 
+test "a file that has a name outside partial/ is never changed, whatever state it's in" {
+  stored: List<Int> = each([0], [0, 2], [0, 1, 2])
+  if stored.has(1) or each(false, true) { _ = fill(stored) } else { fail_a_sync(stored) }
+  places: List<Path> = ["home/finished/b", "home/set-aside/a", "mine"]
+  mine = places[each(0..3)]
+  file_details.make_hard_link("home/partial/a", mine)
+  _ = tasks.sleep(1s)
+  notes_at: Int? = each(none, 0, 5000, 9000, size)
+  if notes_at is some(at) { io.open_to_write(mine).write_at(at, "my notes") }
+  noted = io.read(mine)
+
+  recovered = recover(home(), "a", each(false, true)) else panic("nothing is known")
+  var resumed = recovered.filling else panic("it's in partial/")
+  for index in 0..3 {
+    if not recovered.inventory.digests.has(index) { _ = resumed.store(piece_of(size, index)) }
+  }
+
+  expect io.read(mine) == noted
+  expect io.read("home/partial/a") == contents(size)
+}
+
 test "a change that's made while a partial file is rechecked stops the recovery" {
   stored: List<Int> = if each(false, true) { [0, 2] } else { [0] }
   if each(false, true) { fail_a_sync(stored) } else { _ = fill(stored) }
