@@ -37,5 +37,6 @@
   its own, and is found only by `--recheck`.
 - A finished file whose fetched bytes were changed stops counting, and the next fetch sets it aside
   and restores it. One that was only added to at its end stays, and counts.
-- Mending a gap in the middle of a file takes room for a second copy of it.
+- Mending a gap in the middle of a file takes room for a second copy of it. So does going on with a
+  partial file that has a hard link elsewhere, since the linked file is left as it is.
 - A file keeps the piece size that it was started with.

@@ -3,6 +3,7 @@
 // Reading a piece back doesn't show that it's on disk. After a failed sync it may be only in
 // memory, and even writing it again in the same place may not save it. So whatever isn't recorded
 // is turned back into a hole, and a doubtful piece that passes its check is stored like a new one.
+import file_details
 import io
 import ./filling { Filling }
 import ./inventory { Digest, Inventory, Layout, digest_of }
@@ -77,8 +78,10 @@ fn keep_only_inventory(shelf: Shelf, name: Str, found: Survey) {
     fail found.file.error(:changed)
   }
 
-  if found.place is :partial and found.is_at_rest { return }
-  if found.place is :partial and found.inventory.digests.size == found.inventory.first_gap {
+  // A file that has a second name is the learner's too, so it's copied and not written.
+  is_ours = found.place is :partial and file_details.metadata_of(found.file).links <= 1
+  if is_ours and found.is_at_rest { return }
+  if is_ours and found.inventory.digests.size == found.inventory.first_gap {
     cut_back(shelf.partial(name), found.inventory)
   } else {
     copy_pieces(shelf, name, found)

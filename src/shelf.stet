@@ -76,8 +76,8 @@ pub fn Shelf.finish(self, name: Str) {
   io.rename_new(@partial(name), @finished(name))
 }
 
-// A move that was cut short can leave one file in both partial/ and finished/. Mending the partial
-// one would then write in the finished one, so this removes the old name.
+// A move that was cut short can leave one file in both partial/ and finished/. This removes the old
+// name, so that the file is taken for a finished one.
 pub fn Shelf.complete_move(self, name: Str) {
   partial = io.stat_no_follow(@partial(name)) else return
   finished = io.stat_no_follow(@finished(name)) else return
