@@ -172,3 +172,20 @@ test "a change that's made while a partial file is rechecked stops the recovery"
   io.open_to_write("home/partial/a").write_at(0, "mine")
   expect keep_only_inventory(home(), "a", found) fails io.Error { reason: :changed, .. }
 }
+
+// Damages piece 1, and leaves the file's size and time alone.
+fn rot(path: Path) {
+  modified = io.stat(path)?.modified else panic("no file")
+  io.open_to_write(path).write_at(5000, [0])
+  file_details.set_times(path, modified, modified)
+}
+
+test "damage that a recheck found isn't forgotten when there's no room to mend it" {
+  _ = fill([0, 1, 2])
+  home().finish("a")
+  rot("home/finished/a")
+  Fs.free_bytes = 2000
+  expect recover(home(), "a", true) fails io.Error { reason: :full, .. }
+  Fs.free_bytes = 1_000_000
+  expect recovered_pieces() == [0, 2]
+}
