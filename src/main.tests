@@ -2,8 +2,8 @@
 import sim
 import tasks
 import server/scenarios {
-  CommandResult, power_loss, read_file_bytes, remove_file, run_command, start_command, wait,
-  write_file,
+  CommandResult, main_host, power_loss, read_file_bytes, remove_file, run_command, start_command,
+  wait, write_file,
 }
 import ./record
 import ./publisher { FakePublisher, Publisher }
@@ -404,6 +404,35 @@ test "whatever fails while a changed file is mended, the changed one is kept" wi
     expect_recovery()
     expect Publisher.take_pieces().all(piece => piece == "one 1")
     expect read_file_bytes("home/set-aside/1/one") == changed
+  })
+}
+
+// Damages the second piece of a file, and leaves its size and time alone.
+fn rot(path: Str) {
+  main_host().edit_disk(disk => {
+    edit bytes = disk.files.get(path) else panic("no file")
+    bytes[4100] = 0
+  })
+}
+
+test "whatever fails, a piece that was reported as damaged never counts again" with scenarios {
+  set_time_limit(120s)
+  with_tool(() => {
+    Publisher.publish("one", 16_384)
+    (answers, path) =
+      each((3, "home/partial/one"), (4, "home/partial/one"), (5, "home/finished/one"))
+    Publisher.lose_signal_after(answers)
+    expect run_fetch().exit_code == 1
+    before = status()
+    rot(path)
+    expect status() == before
+
+    interrupted = simulate(() => run_fetch("--recheck"))
+    if not interrupted.stderr.contains("will be fetched again") { return }
+    power_loss()
+    expect status().stdout.ends_with("\n2 minutes ready\n")
+    Publisher.regain_signal()
+    expect_recovery()
   })
 }
 
