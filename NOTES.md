@@ -31,7 +31,8 @@
 - A piece that gets no answer is asked for again every two seconds, and later pieces wait for it.
   The fetch stops after 30 minutes with no answer, or as `--patience` says.
 - Stored pieces are read again only if the file's size or time has changed, or work on it was cut
-  short. Damage that changes neither is found only by `--recheck`.
+  short. Damage that changes neither is found only by `--recheck`. Once a fetch has reported it, it
+  stays known, even if that fetch is cut short. `status --recheck` saves nothing.
 - If another program changes a partial file during a fetch, the fetch stops with exit code 3, and
   the next one mends it. A change at the very moment that the fetch writes to that file looks like
   its own, and is found only by `--recheck`.

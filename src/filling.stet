@@ -4,6 +4,7 @@ import ./inventory { Inventory, Layout, digest_of }
 import ./record { Encoder, Mark, Stamp }
 import ./shelf { Shelf }
 import ./source { Answer }
+import ./survey { Survey }
 
 // A file in partial/ that's ready for more pieces. Don't use it again after a failure.
 // `pieces` are those that the file held when it was resumed, and those that were stored since.
@@ -96,6 +97,17 @@ pub fn renew_record(
   var encoder = Encoder()
   io.save(shelf.record(name), encoder.summary(inventory, stamp))
   (encoder, stamp)
+}
+
+// Takes damaged pieces out of a record that would otherwise go on vouching for them.
+pub fn correct_record(shelf: Shelf, name: Str, found: Survey) {
+  claim before renew_record(_, _, _, listed, stamp) {
+    identical(listed, found.inventory) and stamp == found.stamp
+  }
+
+  if found.has_hidden_damage {
+    _ = renew_record(shelf, name, found.place.path(shelf, name), found.inventory, found.stamp)
+  }
 }
 
 // Returns the mark to add to the inventory, or none if the answer isn't one of this file's pieces.

@@ -18,7 +18,13 @@ claim never uses files except [files.read, fetch.run]
 claim never uses io.File.write_at except [Filling.store, recovery.copy_pieces]
 claim never uses io.File.add except [Filling.store]
 claim never uses io.save except [filling.renew_record]
-claim never uses filling.renew_record except [Filling.resume, recovery.recover]
+
+claim never uses filling.renew_record except [
+  Filling.resume,
+  filling.correct_record,
+  recovery.recover,
+]
+
 claim never uses Filling.resume except [Filling.begin, recovery.recover]
 
 // Only a file that has all its pieces reaches finished/.

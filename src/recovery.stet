@@ -45,6 +45,7 @@ pub fn recover(shelf: Shelf, name: Str, rereads: Bool) -> Recovered? {
     return Recovered { inventory: found.inventory, filling: none }
   }
 
+  filling.correct_record(shelf, name, found)  // This comes first, since mending may be cut short.
   if found.lost > 0 {
     Log.line("{name}: {found.lost} of its stored pieces changed, and will be fetched again")
   }

@@ -6,11 +6,20 @@ import ./shelf { Shelf }
 
 pub type Place = partial | finished
 
+pub fn Place.path(self, shelf: Shelf, name: Str) -> Path {
+  match self {
+    :partial => shelf.partial(name)
+    :finished => shelf.finished(name)
+  }
+}
+
 // - `inventory`: the recorded pieces that are still there.
 // - `lost`: how many recorded pieces aren't.
 // - `doubtful`: a piece that was being written. It may read back and yet not be on disk.
 // - `stamp`: how the file looked before any piece was read.
 // - `is_at_rest`: the file is just as its record says, with no work cut short.
+// - `has_hidden_damage`: pieces are lost, and yet the file has the stamp that its record vouches
+//   for.
 pub data Survey {
   place: Place,
   file: io.File,
@@ -19,6 +28,7 @@ pub data Survey {
   doubtful: Mark? = none,
   stamp: Stamp,
   is_at_rest: Bool,
+  has_hidden_damage: Bool = false,
 }
 
 // Returns none if there's no file, or no record to say what it holds. The pieces are only read if
@@ -63,8 +73,16 @@ pub fn survey(shelf: Shelf, name: Str, rereads: Bool) -> Survey? {
   }
 
   lost = recorded.inventory.digests.size - intact.digests.size
-  is_at_rest = is_untouched and lost == 0
-  Survey { place, file, inventory: intact, lost, doubtful: recorded.doubtful, stamp, is_at_rest }
+  Survey {
+    place,
+    file,
+    inventory: intact,
+    lost,
+    doubtful: recorded.doubtful,
+    stamp,
+    is_at_rest: is_untouched and lost == 0,
+    has_hidden_damage: is_untouched and lost > 0,
+  }
 }
 
 // A survey of this file has found just these pieces.
