@@ -476,3 +476,31 @@ test "a change that's made while a finished file is rechecked isn't overlooked" 
     if change is not none { expect status().stdout.ends_with("\n0 minutes ready\n") }
   })
 }
+
+test "whenever another program writes in a partial file, the finished lesson is the real one"
+    with scenarios {
+  set_time_limit(120s)
+  with_tool(() => {
+    Publisher.lose_signal_after(3)
+    expect run_fetch().exit_code == 1
+    Publisher.regain_signal()
+
+    operation = each(1..=260)
+    (fetched, change) = sim.pause_at_file_operation(
+      operation,
+      1m,
+      () => run_fetch(),
+      _ => {
+        wait(1s)
+        var tagged = read_file_bytes("home/partial/one") else return
+        tagged[0] = 0
+        write_file("home/partial/one", tagged)
+      },
+    )
+
+    if operation == 260 { expect change is none }  // So no operation was left out.
+    expect fetched.exit_code == 0 or fetched.stderr.contains("home/partial/one")
+    expect run_fetch().exit_code == 0
+    expect_whole_course()
+  })
+}
