@@ -184,6 +184,18 @@ pub fn Filling.finish(take self) {
   proved require every at in 0..@layout.edition.size { @pieces.has(at / @layout.piece_size) }
   claim before Shelf.finish(shelf, name) { shelf == @shelf and name == @name }
 
+  // Every piece was read back from the partial file, and is what was fetched of this revision.
+  claim before Shelf.finish(_, _) {
+    any survey.survey(shelf, name, rereads) returned some(found) {
+      shelf == @shelf
+        and name == @name
+        and rereads
+        and found.place is :partial
+        and found.inventory.layout == @layout
+        and found.inventory.is_complete()
+    }
+  }
+
   @shelf.finish(@name)
 }
 
