@@ -30,12 +30,14 @@
   time, and the rest go on. If it was already finished, it still counts.
 - A piece that gets no answer is asked for again every two seconds, and later pieces wait for it.
   The fetch stops after 30 minutes with no answer, or as `--patience` says.
-- Stored pieces are read again only if the file's size or time has changed, or work on it was cut
-  short. Damage that changes neither is found only by `--recheck`. Once a fetch has reported it, it
-  stays known, even if that fetch is cut short. `status --recheck` saves nothing.
+- A file is read back just before it's finished. Otherwise stored pieces are read again only if the
+  file's size or time has changed, or work on it was cut short, or with `--recheck`.
+- Damage that a fetch has reported stays known, even if that fetch is cut short. `status --recheck`
+  saves nothing.
 - If another program changes a partial file during a fetch, the fetch stops with exit code 3, and
-  the next one mends it. A change at the very moment that the fetch writes to that file looks like
-  its own, and is found only by `--recheck`.
+  the next one mends it. A change that's made while the fetch is storing a piece there looks like its
+  own, and so does damage that leaves the size and time alone. Those pieces still count, until
+  `--recheck` finds them, or the reading before the file is finished, which stops the fetch likewise.
 - A finished file whose fetched bytes were changed stops counting, and the next fetch sets it aside
   and restores it. One that was only added to at its end stays, and counts.
 - Mending a gap in the middle of a file takes room for a second copy of it. So does going on with a

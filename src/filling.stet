@@ -183,20 +183,32 @@ pub fn Filling.store(edit self, answer: Answer) -> Mark? {
 pub fn Filling.finish(take self) {
   proved require every at in 0..@layout.edition.size { @pieces.has(at / @layout.piece_size) }
   claim before Shelf.finish(shelf, name) { shelf == @shelf and name == @name }
+  claim before Shelf.finish(_, _) { was_found_whole(@shelf, @name, @layout) }
 
-  // Every piece was read back from the partial file, and is what was fetched of this revision.
-  claim before Shelf.finish(_, _) {
-    any survey.survey(shelf, name, rereads) returned some(found) {
-      shelf == @shelf
-        and name == @name
-        and rereads
-        and found.place is :partial
-        and found.inventory.layout == @layout
-        and found.inventory.is_complete()
-    }
-  }
-
+  if not is_whole(@shelf, @name, @layout) { fail io.error(@shelf.partial(@name), :changed) }
   @shelf.finish(@name)
+}
+
+// Reads a partial file back. Its stamp isn't enough, since that misses what someone else writes
+// while we do.
+fn is_whole(shelf: Shelf, name: Str, layout: Layout) -> Bool {
+  claim if succeeds and result { was_found_whole(shelf, name, layout) }
+
+  found = survey.survey(shelf, name, rereads: true) else return false
+  correct_record(shelf, name, found)
+  found.place is :partial and found.inventory.layout == layout and found.inventory.is_complete()
+}
+
+// Every piece was read back from the partial file, and is what was fetched of this revision.
+spec fn was_found_whole(shelf: Shelf, name: Str, layout: Layout) -> Bool {
+  any survey.survey(shelf: place, name: file, rereads: again) returned some(found) {
+    place == shelf
+      and file == name
+      and again
+      and found.place is :partial
+      and found.inventory.layout == layout
+      and found.inventory.is_complete()
+  }
 }
 
 spec fn is_on_disk(filling: Filling, mark: Mark, piece: [u8]) -> Bool {

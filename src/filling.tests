@@ -92,3 +92,13 @@ test "starting again keeps every file that was finished" {
   expect io.read_text("course/set-aside/2/a") == "second"
   expect not io.exists("course/finished/a")
 }
+
+test "a file with damage that kept its time isn't finished, and that piece stops being recorded" {
+  var filling = begin()
+  for index in 0..3 { _ = filling.store(piece_of(size, index)) }
+  modified = io.stat("course/partial/a")?.modified else panic("no file")
+  io.open_to_write("course/partial/a").write_at(5000, [0])
+  file_details.set_times("course/partial/a", modified, modified)
+  expect filling.finish() fails io.Error { reason: :changed, .. }
+  expect recorded() == [0, 2] and not io.exists("course/finished/a")
+}
