@@ -316,6 +316,22 @@ test "a file that was complete when its fetch was killed is finished without sig
   })
 }
 
+test "an old partial copy that a backup brings back doesn't hide the finished file" with scenarios {
+  with_tool(() => {
+    Publisher.lose_signal_after(2)
+    expect run_fetch().exit_code == 1
+    backup = read_file_bytes("home/partial/one") else panic("it was started")
+    Publisher.regain_signal()
+    expect run_fetch().exit_code == 0
+
+    write_file("home/partial/one", backup)
+    expect_whole_course()
+    Publisher.lose_signal_after(0)
+    expect run_fetch().stdout == "15 minutes ready\n"
+    expect_whole_course()
+  })
+}
+
 test "a fetch waits a moment for one that's ending" with scenarios {
   with_tool(() => {
     Publisher.lose_signal_after(0)
