@@ -117,6 +117,26 @@ test "a finished file that was only added to stays, and isn't read again" {
   expect survey.survey(home(), "a", false)?.is_at_rest == true
 }
 
+test "an intact finished file stays and counts, whatever partial/ has under its name" {
+  _ = fill([0, 1, 2])
+  home().finish("a")
+  if each(false, true) { io.open_to_write("home/finished/a").add("my notes") }
+  finished = io.read("home/finished/a")
+  match each(0..5) {
+    0 => file_details.make_hard_link("home/finished/a", "home/partial/a")
+    1 => file_details.copy_with_times("home/finished/a", "home/partial/a")
+    2 => io.save("home/partial/a", contents(size, seed: 1))
+    3 => io.save("home/partial/a", "")
+    else => io.save("home/partial/a", with_holes([0, 1, 2].filter(_ => each(false, true))))
+  }
+
+  rereads = each(false, true)
+  found = survey.survey(home(), "a", rereads) else panic("nothing is known")
+  expect found.place is :finished and found.inventory.is_complete()
+  expect recovered_pieces(rereads) == [0, 1, 2]
+  expect io.read("home/finished/a") == finished and not io.exists("home/partial/a")
+}
+
 test "notes in a finished file are kept, wherever its move was cut short" {
   // Without them, as on NFS, a move makes a link and then removes the old name.
   Fs.supports_new_renames = each(false, true)
