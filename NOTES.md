@@ -40,6 +40,8 @@
   `--recheck` finds them, or the reading before the file is finished, which stops the fetch likewise.
 - A finished file whose fetched bytes were changed stops counting, and the next fetch sets it aside
   and restores it. One that was only added to at its end stays, and counts.
+- If an intact finished file also has a copy in partial/, as after a backup is restored, the finished
+  one counts, and a fetch deletes the other.
 - Mending a gap in the middle of a file takes room for a second copy of it. So does going on with a
   partial file that has a hard link elsewhere, since the linked file is left as it is.
 - A file keeps the piece size that it was started with.

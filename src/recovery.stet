@@ -42,6 +42,7 @@ pub fn recover(shelf: Shelf, name: Str, rereads: Bool) -> Recovered? {
       _ = filling.renew_record(shelf, name, shelf.finished(name), found.inventory, found.stamp)
     }
 
+    if io.exists(shelf.partial(name)) { io.remove(shelf.partial(name)) }
     return Recovered { inventory: found.inventory, filling: none }
   }
 

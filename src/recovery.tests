@@ -137,6 +137,14 @@ test "an intact finished file stays and counts, whatever partial/ has under its 
   expect io.read("home/finished/a") == finished and not io.exists("home/partial/a")
 }
 
+test "a partial file isn't dropped for a finished one that lacks a piece" {
+  stored: List<Int> = each([0], [0, 1, 2])
+  _ = fill(stored)
+  io.save("home/finished/a", each(with_holes([0, 1]), contents(size, seed: 1)))
+  expect recovered_pieces() == stored
+  expect io.read("home/partial/a") == with_holes(stored)
+}
+
 test "notes in a finished file are kept, wherever its move was cut short" {
   // Without them, as on NFS, a move makes a link and then removes the old name.
   Fs.supports_new_renames = each(false, true)

@@ -53,7 +53,30 @@ pub fn survey(shelf: Shelf, name: Str, rereads: Bool) -> Survey? {
 
   log = io.read(shelf.record(name)) catch io.Error { reason: :missing, .. } { return none }
   recorded = try record.decode(log)
-  (place, file) = try open(shelf, name)
+
+  // This looks in the order that a file moves, so that it finds one that a fetch is finishing.
+  partial = open_if_there(shelf.partial(name))
+    else return examine(:finished, try open_if_there(shelf.finished(name)), recorded, rereads)
+
+  // A restored backup can leave a partial file beside the finished one. Then the stamp may be of
+  // either, so the pieces are read.
+  if recorded.inventory.is_complete()
+      and io.stat_no_follow(shelf.finished(name))?.kind == :file
+      and open_if_there(shelf.finished(name)) is some(file) {
+    finished = examine(:finished, file, recorded, rereads: true)
+    if finished.inventory.is_complete() { return finished }
+  }
+
+  examine(:partial, partial, recorded, rereads)
+}
+
+fn examine(place: Place, take file: io.File, recorded: Record, rereads: Bool) -> Survey {
+  claim if succeeds {
+    result.place == place
+      and result.file.name == file.name
+      and is_borne_out(result, recorded, rereads)
+  }
+
   stamp = Stamp.of(file.stat())
   is_untouched = recorded.stamp == stamp
   if is_untouched and not rereads {
@@ -114,12 +137,6 @@ spec fn was_read_back(file: io.File, layout: Layout, index: Int, digest: Digest)
   any io.File.read_exact(source, at, _) returned some(bytes) {
     source.name == file.name and at == index * layout.piece_size and digest_of(bytes) == digest
   }
-}
-
-// Looks in the order that a file moves, so that it finds one that a fetch is finishing.
-fn open(shelf: Shelf, name: Str) -> (Place, io.File)? {
-  if open_if_there(shelf.partial(name)) is some(file) { return (:partial, file) }
-  (:finished, try open_if_there(shelf.finished(name)))
 }
 
 fn open_if_there(path: Path) -> io.File? {
