@@ -217,3 +217,12 @@ test "damage that a recheck found isn't forgotten when there's no room to mend i
   Fs.free_bytes = 1_000_000
   expect recovered_pieces() == [0, 2]
 }
+
+test "a copy that fills the disk doesn't leave it full" {
+  _ = fill([0, 1, 2])
+  home().finish("a")
+  rot("home/finished/a")
+  Fs.free_bytes = 2000
+  expect recover(home(), "a", true) fails io.Error { reason: :full, .. }
+  expect not io.exists(home().scratch())
+}
