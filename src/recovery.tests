@@ -226,3 +226,19 @@ test "a copy that fills the disk doesn't leave it full" {
   expect recover(home(), "a", true) fails io.Error { reason: :full, .. }
   expect not io.exists(home().scratch())
 }
+
+test "wherever a mending stops, nothing of it outlasts its failure or the next fetch's start" {
+  _ = fill([0, 1, 2])
+  home().finish("a")
+  rot("home/finished/a")
+  changes = each(0..=50)
+  is_killed = each(false, true)
+  if is_killed { Disk.power_loss_after = changes } else { Fs.failing_changes = [changes] }
+  _ = recover(home(), "a", true) catch _ { expect changes < 50 }
+  if is_killed {
+    Disk.restart(each(0..4))
+    _ = home().take_over()
+  }
+
+  expect io.list_names("home/partial").all(name => name == "a")
+}
