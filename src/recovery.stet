@@ -86,7 +86,10 @@ fn keep_only_inventory(shelf: Shelf, name: Str, found: Survey) {
   if is_ours and found.inventory.digests.size == found.inventory.first_gap {
     cut_back(shelf.partial(name), found.inventory)
   } else {
-    copy_pieces(shelf, name, found)
+    copy_pieces(shelf, name, found) catch e {
+      io.remove(shelf.scratch()) catch _ {}  // It may have filled the disk.
+      fail e
+    }
   }
 
   shelf.set_aside(name)

@@ -47,6 +47,7 @@ pub fn Shelf.take_over(self) -> io.Lock {
   }
 
   @sync_moves()
+  io.remove(@scratch())  // A killed run may have left it.
   lock
 }
 
