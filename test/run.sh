@@ -89,5 +89,6 @@ expect_text home/finished/prices.pdf 'my notes'
 
 expect_exit 2 fetch "$demo/course.json" home --source ./missing
 expect_text err "can't run the source"
+expect_exit 2 fetch "$demo/course.json" home --source ./tunnel/get --patience 0s
 expect_exit 2 fetch "$demo/course.json" home --source ./tunnel --piece-kib 6
 expect_exit 2 status missing.json home
