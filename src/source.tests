@@ -1,4 +1,5 @@
 import exec { FakeExec, FakeStreams, Script, Scripts }
+import system { FsError }
 
 with Exec, Scripts = FakeExec.new(), Net = FakeStreams.new()
 
@@ -49,4 +50,14 @@ test "exit code 66 means that there's no such file" {
 
 test "a command that can't start is told apart" {
   expect ask_script(Script { runnable: false }) fails CannotRun { .. }
+}
+
+test "a start that fails is only tried again if the program's path isn't at fault" {
+  reason = each(FsError.all)
+  Exec.spawn.answer_next(:failed(reason))
+  if reason is :missing | :denied | :not_folder | :is_folder | :not_file | :invalid {
+    expect ask_script(Script {}) fails CannotRun { .. }
+  } else {
+    expect ask_script(Script {}) fails Failure.no_answer(_)
+  }
 }
