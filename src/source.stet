@@ -33,7 +33,9 @@ pub fn Source.ask(self, file: FileName, start: Int, length: Int) -> Answer {
   // As a tree, a script takes its own children with it when it times out or we're killed.
   options = exec.Start { group: :tree(0s) }
   run = exec.run(command, options, @timeout, length + spare_bytes) catch e {
-    if e.reason is :not_runnable | :needs_terminal | :file(:missing | :denied) {
+    is_wrong_path =
+      e.reason is :file(:missing | :denied | :not_folder | :is_folder | :not_file | :invalid)
+    if is_wrong_path or e.reason is :not_runnable | :needs_terminal {
       fail CannotRun { reason: "{e}" }
     }
 
