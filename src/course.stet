@@ -32,9 +32,16 @@ pub fn parse(text: [u8]) -> Course { json.decode_strict<Course>(text) }
 // lesson.
 pub fn Course.files(self) -> List<FileName> {
   claim every later, name in result { not result[..later].has(name) }
+  claim every lesson in @lessons {
+    result.has(lesson.file) and every worksheet in lesson.worksheets { result.has(worksheet) }
+  }
 
   var files = Set<FileName>()
-  for lesson in @lessons {
+  for position, lesson in @lessons {
+    invariant every earlier in @lessons[..position] {
+      files.has(earlier.file) and every worksheet in earlier.worksheets { files.has(worksheet) }
+    }
+
     files.extend(lesson.worksheets)
     files.add(lesson.file)
   }

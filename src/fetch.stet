@@ -183,6 +183,9 @@ fn Fetcher.attempt(edit self, step: Step) -> source.Failure? {
     any Source.ask(_, asked, _, _) returned given { asked == filling.name and given == answer }
   }
 
+  // A piece that arrives is always offered to its file.
+  claim if succeeds and result is none and step is :piece(_) { Filling.store returned _ }
+
   // After an answer, what's in stock is of the revision that it named.
   claim if succeeds and result is none {
     any Source.ask(_, _, _, _) returned given {

@@ -146,8 +146,9 @@ pub fn Filling.store(edit self, answer: Answer) -> Mark? {
 
   // Once it's returned, the record of it outlasts a power cut.
   claim if succeeds and result is some(mark) {
-    (any Encoder.line(_, entry) returned _ { entry == :stored(mark) })
-      and io.File.add called
+    (any Encoder.line(_, entry) returned line {
+      entry == :stored(mark) and any io.File.add(_, added) returned _ { added.starts_with(line) }
+    })
       and after io.File.add(log, _) returned _ {
         log.name == @shelf.record(@name).display()
           and any io.File.sync(synced) returned _ { synced.name == log.name }

@@ -28,6 +28,12 @@ const spare_bytes = 1 << 20
 
 // With a length of 0, this asks only which revision is current.
 pub fn Source.ask(self, file: FileName, start: Int, length: Int) -> Answer {
+  // An answer that was cut short, or that ran on, is never taken for the range.
+  claim if succeeds {
+    result.start == start
+      and result.bytes.size == max(min(start + length, result.edition.size) - start, 0)
+  }
+
   command: Command = "{@program} {exec.any_argument(file)} {start} {length}"
 
   // As a tree, a script takes its own children with it when it times out or we're killed.
@@ -54,12 +60,6 @@ fn complaint(run: exec.RunResult) -> Text {
 }
 
 fn parse(output: [u8], start: Int, length: Int) -> Answer {
-  // An answer that was cut short, or that ran on, is never taken for the range.
-  claim if succeeds {
-    result.start == start
-      and result.bytes.size == max(min(start + length, result.edition.size) - start, 0)
-  }
-
   bad_line = Failure.no_answer("its first line isn't SIZE REVISION")
   (line, some(bytes)) = output.cut('\n') else fail bad_line
   edition = parse_edition(line) else fail bad_line
