@@ -27,3 +27,9 @@ test "matches a list of flags, one for each byte" (size: SmallSize, pieces: List
   expect List.filled_by(size, at => ranges.any(range => range.start <= at < range.end)) == is_stored
   for at in 1..ranges.size { expect ranges[at - 1].end < ranges[at].start }
 }
+
+// The claims take for granted that a digest covers its whole piece.
+test "a digest is the SHA-256 of every byte" {
+  expect digest_of("a".repeat(1_000_000))
+    == Digest("cdc76e5c9914fb9281a1c7e284d73e67f1809a48a497200e046d39ccc7112cd0")
+}

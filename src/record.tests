@@ -1,4 +1,4 @@
-import ./inventory { digest_of }
+import ./inventory { Edition, digest_of }
 import ./samples { holding, layout_of }
 
 const size = 20_000
@@ -56,4 +56,31 @@ test "lines from another revision's log aren't believed" {
 test "a piece that the file doesn't have ends the log" {
   log = log_of([:begun(layout_of(size)), :stored(mark(each(-1, 5))), :stored(mark(0))])
   expect decode(log) == Record { inventory: holding(size, []) }
+}
+
+// If this stopped reading, an upgrade would set aside every finished file and fetch it again.
+test "a log that an earlier release wrote still reads" {
+  log = `
+    5a6882f0 {"begun":{"edition":{"revision":"1800000000.000000000","size":5000},"piece_size":4096}}
+    6ff10ac6 {"at_rest":{"size":5000,"modified":"1799445378970322436"}}
+    2e921dec {"writing":{"index":0,"digest":"c93eee2d0db02f10acc7460d9576e122dcf8cd53c4bf8dfcae1b3e74ebcfff5a"}}
+    289ec58c {"stored":{"index":0,"digest":"c93eee2d0db02f10acc7460d9576e122dcf8cd53c4bf8dfcae1b3e74ebcfff5a"}}
+    5a5e1ecc {"at_rest":{"size":5000,"modified":"1799445378971507347"}}
+    d2dabdf7 {"writing":{"index":1,"digest":"4ef4775cf4b1266c36d9625045cc83f2140404c93430a33a1f4b56f6ee594f18"}}
+    11af224b {"stored":{"index":1,"digest":"4ef4775cf4b1266c36d9625045cc83f2140404c93430a33a1f4b56f6ee594f18"}}
+    8a055160 {"at_rest":{"size":5000,"modified":"1799445378972685124"}}
+    `
+  record = decode(log.trim()) else panic("it doesn't read")
+  edition = Edition { revision: "1800000000.000000000", size: 5000 }
+  expect record.inventory.layout == Layout { edition, piece_size: 4096 }
+  expect record.inventory.digests
+    == Map.of_pairs([(0, digest_of("a".repeat(4096))), (1, digest_of("b".repeat(904)))])
+  expect record.stamp
+    == Stamp { size: 5000, modified: FileTime.from_seconds(1_799_445_378, 972_685_124) }
+}
+
+test "any revision's name reads back" (revision: Text) {
+  var layout = layout_of(size)
+  layout.edition.revision = revision
+  expect decode(log_of([:begun(layout)])) == Record { inventory: Inventory(layout) }
 }
