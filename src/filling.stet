@@ -101,8 +101,10 @@ pub fn renew_record(
 
 // Takes damaged pieces out of a record that would otherwise go on vouching for them.
 pub fn correct_record(shelf: Shelf, name: Str, found: Survey) {
-  claim before renew_record(_, _, _, listed, stamp) {
-    identical(listed, found.inventory) and stamp == found.stamp
+  claim before renew_record(_, _, path, listed, stamp) {
+    path == (if found.place is :partial { shelf.partial(name) } else { shelf.finished(name) })
+      and identical(listed, found.inventory)
+      and stamp == found.stamp
   }
 
   if found.has_hidden_damage {
