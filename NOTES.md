@@ -7,6 +7,15 @@
   byte at an even rate, so a third of its bytes is a third of its length.
 - **How is a revision told?** The spec gives no protocol for the command. Each answer names the
   revision that its bytes came from, and the command is trusted to name it truthfully.
+- **Should names that differ only in case be refused?** They're accepted, as Linux allows. But on a
+  disk that ignores case, such as an exFAT stick, `a.mp3` and `A.mp3` are one file, and both count
+  as ready, which breaks rule 3. Refusing them would also shut out such a course on other disks.
+- **Should a file that never answers be passed over?** Any failure but exit code 66 is taken for a
+  tunnel. So one lesson that the school refuses holds up the later ones, and also every check for
+  revisions. Trying other files meanwhile would notice those, at a cost in short stretches of
+  signal.
+- **Should what I write in a partial file be kept?** It's treated as damage, and is lost. Keeping it
+  in set-aside/ would take room for a second copy.
 
 ## Rules that must always hold
 1. A range is recorded as present only after its bytes are on disk.
@@ -20,8 +29,9 @@
 ## Other rules
 - Counting starts at the first lesson in the list, and a deleted file is fetched again. To move on
   from a lesson you've studied, take it off the list. Files that aren't listed are left alone.
-- Names have no folders in them, and don't begin with `.`, `-` or `+`. A lesson is listed once, but
-  lessons may share a worksheet. An unknown field in the list is refused.
+- Names have no folders, control characters or marks of text direction in them, and don't begin with
+  `.`, `-` or `+`. A lesson is listed once, but lessons may share a worksheet. An unknown field in
+  the list is refused.
 - An empty lesson gives no minutes, and doesn't interrupt the count.
 - A finished file is checked for revisions once in each fetch, one file after each piece. An
   unfinished one is checked with each of its pieces. A new size counts as a new revision.
@@ -35,13 +45,17 @@
 - Damage that a fetch has reported stays known, even if that fetch is cut short. `status --recheck`
   saves nothing.
 - If another program changes a partial file during a fetch, the fetch stops with exit code 3, and
-  the next one mends it. A change that's made while the fetch is storing a piece there looks like its
-  own, and so does damage that leaves the size and time alone. Those pieces still count, until
-  `--recheck` finds them, or the reading before the file is finished, which stops the fetch likewise.
-- A finished file whose fetched bytes were changed stops counting, and the next fetch sets it aside
-  and restores it. One that was only added to at its end stays, and counts.
-- If an intact finished file also has a copy in partial/, as after a backup is restored, the finished
-  one counts, and a fetch deletes the other.
+  the next one mends it. A change that's made while the fetch is storing a piece there looks like
+  its own, and so does damage that leaves the size and time alone. Those pieces still count, until
+  `--recheck` finds them, or the reading before the file is finished, which stops the fetch
+  likewise.
+- A finished file whose fetched bytes were changed counts only up to the first changed piece, and
+  the next fetch sets it aside and restores it. One that was only added to at its end stays, and
+  counts.
+- A symbolic link that leads out of partial/, finished/ or records/ isn't followed. In place of a
+  course's file, it stops either command with exit code 3.
+- If an intact finished file also has a copy in partial/, as after a backup is restored, the
+  finished one counts, and a fetch deletes the other.
 - Mending a gap in the middle of a file takes room for a second copy of it. So does going on with a
   partial file that has a hard link elsewhere, since the linked file is left as it is.
 - A file keeps the piece size that it was started with.
