@@ -1,12 +1,6 @@
 # Notes
 
 ## Open questions
-- **Does a later lesson count while an earlier one is unfinished?** The spec says "in course order"
-  and "uninterrupted", so it doesn't: counting stops at the first gap.
-- **How do bytes become minutes?** The spec doesn't say. A lesson is taken to play from its first
-  byte at an even rate, so a third of its bytes is a third of its length.
-- **How is a revision told?** The spec gives no protocol for the command. Each answer names the
-  revision that its bytes came from, and the command is trusted to name it truthfully.
 - **Should names that differ only in case be refused?** They're accepted, as Linux allows. But on a
   disk that ignores case, such as an exFAT stick, `a.mp3` and `A.mp3` are one file, and both count
   as ready, which breaks rule 3. Refusing them would also shut out such a course on other disks.
@@ -14,8 +8,6 @@
   tunnel. So one lesson that the school refuses holds up the later ones, and also every check for
   revisions. Trying other files meanwhile would notice those, at a cost in short stretches of
   signal.
-- **Should what I write in a partial file be kept?** It's treated as damage, and is lost. Keeping it
-  in set-aside/ would take room for a second copy.
 
 ## Rules that must always hold
 1. A range is recorded as present only after its bytes are on disk.
@@ -27,6 +19,10 @@
 6. A finished file is never overwritten or deleted, since I may have written in it.
 
 ## Other rules
+- Counting stops at the first gap: a later lesson doesn't count while an earlier one is unfinished.
+- A lesson plays from its first byte at an even rate, so a third of its bytes is a third of its
+  length.
+- Each answer names the revision that its bytes came from, and the source is trusted on that.
 - Counting starts at the first lesson in the list, and a deleted file is fetched again. To move on
   from a lesson you've studied, take it off the list. Files that aren't listed are left alone.
 - Names have no folders, control characters or marks of text direction in them, and don't begin with
