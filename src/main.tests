@@ -179,6 +179,27 @@ test "a finished file that's been revised is fetched again, and the old one is k
   })
 }
 
+test "my notes in set-aside/1 don't keep a revised lesson from being fetched" with scenarios {
+  with_tool(() => {
+    expect run_fetch().exit_code == 0
+    write_file("home/set-aside/1", "my notes")
+    earlier = Publisher.current("one")
+    Publisher.publish("one", 4)
+    expect run_fetch() == CommandResult {
+      stdout: "15 minutes ready\n0 minutes ready\n15 minutes ready\n",
+      stderr: """
+        "one": revised, so it starts again
+        "one": the earlier copy is now in set-aside/2
+
+        """,
+    }
+
+    expect read_file_bytes("home/set-aside/1") == "my notes".bytes
+    expect read_file_bytes("home/set-aside/2/one") == earlier
+    expect_whole_course()
+  })
+}
+
 test "a revised worksheet goes ahead of the rest of a later lesson" with scenarios {
   with_tool(() => {
     Publisher.lose_signal_after(4)
