@@ -1,3 +1,4 @@
+import file_details
 import system { FakeDisk }
 import ./course { FileName }
 
@@ -25,6 +26,57 @@ test "writing the working files leaves the learner's alone" (name: FileName, oth
 
   expect io.read_text("home/set-aside/1/{name}") == "first"
   expect io.read_text("home/finished/{name}") == "second"
+}
+
+// What may have a number in set-aside/, and whether the file "a" can go there.
+table Occupant     | has_room: Bool {
+  vacant           | true
+  empty_folder     | true
+  folder_with_b    | true
+  folder_with_a    | false
+  file             | false
+  pipe             | false
+  link_to_file     | false
+  link_to_folder   | false
+  link_that_leaves | false
+  broken_link      | false
+  link_to_itself   | false
+}
+
+fn Occupant.put_at(self, number: Int) {
+  path: Path = "home/set-aside/{number}"
+  match self {
+    :vacant => {}
+    :empty_folder => io.make_folders(path)
+    :folder_with_a | :folder_with_b => {
+      io.make_folders(path)
+      io.save("{path}/{if self is :folder_with_a { "a" } else { "b" }}", "earlier")
+    }
+    :file => io.save(path, "my notes")
+    :pipe => file_details.make_pipe(path, 0x180)
+    :link_to_file => file_details.make_symlink("notes", path)
+    :link_to_folder => file_details.make_symlink("mine", path)
+    :link_that_leaves => file_details.make_symlink("../partial", path)
+    :broken_link => file_details.make_symlink("gone", path)
+    :link_to_itself => file_details.make_symlink(if number == 1 { "1" } else { "2" }, path)
+  }
+}
+
+test "a file is set aside under the first number that has room, whatever holds the others" {
+  _ = home().take_over()
+  io.make_folders("home/set-aside/mine")
+  io.save("home/set-aside/notes", "my notes")
+  occupants = [each(Occupant.all), each(Occupant.all)]
+  for position, occupant in occupants { occupant.put_at(position + 1) }
+  skipped = occupants.find_where(occupant => occupant.has_room) else occupants.size
+  before = io.list("home/set-aside")[..skipped]
+
+  io.save("home/finished/a", "the lesson")
+  home().set_aside("a")
+  expect io.read_text("home/set-aside/{skipped + 1}/a") == "the lesson"
+  expect not io.exists("home/finished/a")
+  expect io.list("home/set-aside")[..skipped] == before
+  expect io.list_names("home/set-aside/mine").is_empty()
 }
 
 test "a partial file isn't removed because another is finished" {

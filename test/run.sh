@@ -87,6 +87,16 @@ printf 'my notes' >> home/finished/prices.pdf
 expect_exit 0 fetch "$demo/course.json" home --source "$demo/folder-source"
 expect_text home/finished/prices.pdf 'my notes'
 
+# Numbers in set-aside/ that anything but a folder has taken are skipped.
+echo 'my notes' > home/set-aside/2
+ln -s "$PWD/school" home/set-aside/3
+ln -s gone home/set-aside/4
+mkfifo home/set-aside/5
+echo 'revised' > school/greetings.mp3
+expect_exit 0 fetch "$demo/course.json" home --source "$demo/folder-source"
+expect_text err 'set-aside/6'
+expect_text home/set-aside/2 'my notes'
+
 expect_exit 2 fetch "$demo/course.json" home --source ./missing
 expect_text err "can't run the source"
 expect_exit 2 fetch "$demo/course.json" home --source ./tunnel/get --patience 0s
