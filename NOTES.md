@@ -32,6 +32,8 @@
 - A finished file is checked for revisions once in each fetch, one file after each piece. An
   unfinished one is checked with each of its pieces. A new size counts as a new revision.
 - A lesson stops counting as soon as its revision is noticed, though the old copy is in set-aside/.
+- A file is set aside under the first number that's free, or is a folder without that name in it. A
+  number that's taken by anything else, even by a symbolic link, is skipped and left as it is.
 - A file that the source lacks, or that's revised three times in one fetch, is left for another
   time, and the rest go on. If it was already finished, it still counts.
 - A piece that gets no answer is asked for again every two seconds, and later pieces wait for it.

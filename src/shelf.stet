@@ -66,10 +66,16 @@ pub fn Shelf.set_aside(self, name: Str) {
   if not io.exists(@finished(name)) { return }
 
   var number = 1
-  while io.exists(@aside(number, name)) { number += 1 }
+  while not @has_room_aside(number, name) { number += 1 }
   io.make_folders("{@folder}/set-aside/{number}")
   io.rename_new(@finished(name), @aside(number, name))
   Log.line("{name}: the earlier copy is now in set-aside/{number}")
+}
+
+// Anything but a folder is the learner's, even a link to one.
+fn Shelf.has_room_aside(self, number: Int, name: Str) -> Bool {
+  taken = io.stat_no_follow("{@folder}/set-aside/{number}") else return true
+  taken.kind is :folder and not io.exists(@aside(number, name))
 }
 
 pub fn Shelf.finish(self, name: Str) {
