@@ -72,6 +72,20 @@ test "a course list that's missing or wrong is refused" with scenarios {
   })
 }
 
+test "names that differ only in case are refused, and no file is made or changed" with scenarios {
+  with_tool(() => {
+    write_file("course", `{"lessons":[{"file":"one","seconds":60},{"file":"One","seconds":60}]}`)
+    var changes = 0
+    main_host().edit_disk(disk => { changes = disk.changes_tried })
+    expect run_command(each(fetch_command, "status course home")) == CommandResult {
+      exit_code: 2,
+      stderr: "lessons: course: \"one\" and \"One\" differ only in case\n",
+    }
+
+    main_host().edit_disk(disk => { expect disk.changes_tried == changes })
+  })
+}
+
 test "a course arrives in study order, and the minutes are reported as they grow" with scenarios {
   with_tool(() => {
     lines = [0, 3, 6, 10, 14, 15].map(minutes => "{minutes} minutes ready\n")
