@@ -1,5 +1,6 @@
 // The course list: which lessons there are, in what order, and which worksheets each requires.
 import json { Json }
+import unicode
 
 // A name becomes a file's name and an argument of the source command, so it can't lead to another
 // folder, be hidden or look like an option.
@@ -26,7 +27,16 @@ fn is_file_name(name: Str) -> Bool {
 }
 
 // An unknown field is refused, since a misspelled "worksheets" would make a lesson look ready.
-pub fn parse(text: [u8]) -> Course { json.decode_strict<Course>(text) }
+pub fn parse(text: [u8]) -> Course {
+  // A disk that ignores case takes no two of its names for one file.
+  claim if succeeds {
+    every one in result.files() {
+      every other in result.files() { one == other or not unicode.equals_no_case(one, other) }
+    }
+  }
+
+  json.decode_strict<Course>(text)
+}
 
 // Lists each file once, in the order that study needs them: a lesson's worksheets, and then the
 // lesson.
