@@ -1,9 +1,6 @@
 # Notes
 
 ## Open questions
-- **Should names that differ only in case be refused?** They're accepted, as Linux allows. But on a
-  disk that ignores case, such as an exFAT stick, `a.mp3` and `A.mp3` are one file, and both count
-  as ready, which breaks rule 3. Refusing them would also shut out such a course on other disks.
 - **Should a file that never answers be passed over?** Any failure but exit code 66 is taken for a
   tunnel. So one lesson that the school refuses holds up the later ones, and also every check for
   revisions. Trying other files meanwhile would notice those, at a cost in short stretches of
@@ -28,6 +25,8 @@
 - Names have no folders, control characters or marks of text direction in them, and don't begin with
   `.`, `-` or `+`. A lesson is listed once, but lessons may share a worksheet. An unknown field in
   the list is refused.
+- Case is compared letter by letter, by Unicode's simple case folding, whatever the language. So ß
+  matches ẞ but not SS, and the Turkish ı and İ match only themselves.
 - An empty lesson gives no minutes, and doesn't interrupt the count.
 - A finished file is checked for revisions once in each fetch, one file after each piece. An
   unfinished one is checked with each of its pieces. A new size counts as a new revision.

@@ -17,6 +17,9 @@ pub data Course { lessons: List<Lesson> }
 
 Course is Json
 
+// Two names in the list that differ only in case.
+pub data CaseClash { first: FileName, second: FileName }
+
 const max_name_bytes = 255  // Linux's limit
 
 fn is_file_name(name: Str) -> Bool {
@@ -35,7 +38,38 @@ pub fn parse(text: [u8]) -> Course {
     }
   }
 
-  json.decode_strict<Course>(text)
+  course = json.decode_strict<Course>(text)
+  if find_case_clash(course.files()) is some(clash) { fail clash }
+  course
+}
+
+fn find_case_clash(names: [FileName]) -> CaseClash? {
+  claim if result is some(clash) {
+    names.has(clash.first)
+      and names.has(clash.second)
+      and clash.first != clash.second
+      and unicode.equals_no_case(clash.first, clash.second)
+  } else {
+    every one in names {
+      every other in names { one == other or not unicode.equals_no_case(one, other) }
+    }
+  }
+
+  var spellings = Map<Text, FileName>()
+  for position, name in names {
+    invariant every earlier in names[..position] {
+      any key, spelling in spellings { spelling == earlier and key == unicode.folded(earlier) }
+    }
+
+    invariant every key, spelling in spellings {
+      names.has(spelling) and key == unicode.folded(spelling)
+    }
+
+    first = spellings.get_or_insert(unicode.fold_simple(name), name)
+    if first != name { return CaseClash { first, second: name } }
+  }
+
+  none
 }
 
 // Lists each file once, in the order that study needs them: a lesson's worksheets, and then the

@@ -38,3 +38,45 @@ test "a mistake in the list is refused" {
   )
   expect parse(`{"lessons":[` + lessons + "]}") fails json.Error { .. }
 }
+
+// Lists that have the two names as lessons, as worksheets, and as one of each.
+fn lists_with(first: FileName, second: FileName) -> List<Text> {
+  arrangements: List<List<Lesson>> = [
+    [Lesson { file: first, seconds: 1 }, Lesson { file: second, seconds: 1 }],
+    [Lesson { file: second, seconds: 1, worksheets: [first] }],
+    [Lesson { file: first, seconds: 1 }, Lesson { file: "x", seconds: 1, worksheets: [second] }],
+    [Lesson { file: "x", seconds: 1, worksheets: [first, second] }],
+    [
+      Lesson { file: "x", seconds: 1, worksheets: [first] },
+      Lesson { file: "y", seconds: 1, worksheets: [first, second] },
+    ],
+  ]
+  arrangements.map(lessons => json.encode(Course { lessons }))
+}
+
+test "names that differ only in case are refused, wherever they are" {
+  pairs: List<(FileName, FileName)> = [
+    ("a.mp3", "A.mp3"),
+    ("aB", "Ab"),
+    ("Été.pdf", "été.pdf"),
+    ("урок", "УРОК"),
+    ("ΟΔΟΣ", "οδος"),
+    ("ß", "ẞ"),
+  ]
+  (first, second) = each(pairs)
+  expect parse(each(lists_with(first, second))) fails CaseClash { first, second }
+}
+
+test "no other likeness of names is refused" {
+  pairs: List<(FileName, FileName)> = [
+    ("été", "ete"),
+    ("é", "e\u{301}"),
+    ("Maße", "Masse"),
+    ("a", "a."),
+    ("a", "a "),
+    ("a", "ａ"),
+  ]
+  (first, second) = each(pairs)
+  files = parse(each(lists_with(first, second))).files()
+  expect files.has(first) and files.has(second)
+}

@@ -2,6 +2,7 @@
 // lessons status COURSE FOLDER
 import cli
 import io
+import json
 import system
 import ./course { Course }
 import ./fetch
@@ -61,7 +62,14 @@ data BadCourse { reason: Text }
 
 fn read_course(path: Path) -> Course {
   text = io.read(path) catch e { fail BadCourse { reason: "{e}" } }
-  course.parse(text) catch e { fail BadCourse { reason: "{path.display()}: {e}" } }
+  course.parse(text) catch e {
+    mistake = match e {
+      json.Error(error) => "{error}"
+      course.CaseClash(clash) => "\"{clash.first}\" and \"{clash.second}\" differ only in case"
+    }
+
+    fail BadCourse { reason: "{path.display()}: {mistake}" }
+  }
 }
 
 fn run(command: Command) -> u8 {
