@@ -327,6 +327,49 @@ test "a check that gets no answer holds up no piece, and isn't forgotten" with s
   })
 }
 
+// Changes to a course of three lessons, a, b and c, with so many pieces in each.
+fn list_abc(a: u8 = 1, b: u8 = 1, c: u8 = 1) {
+  write_file(
+    "course",
+    `
+      {"lessons": [
+        {"file": "a", "seconds": 60}, {"file": "b", "seconds": 120}, {"file": "c", "seconds": 240}
+      ]}
+      `,
+  )
+  for (name, pieces) in [("a", a), ("b", b), ("c", c)] {
+    Publisher.publish(name, 4096 * Int(pieces))
+  }
+}
+
+fn patient_fetch(patience: Duration) -> Text {
+  "fetch course home --source get --piece-kib 4 --patience {patience}"
+}
+
+test "a refused lesson holds up neither a later one nor a revision" with scenarios {
+  with_tool(() => {
+    list_abc()
+    Publisher.stop_answering_about("b")
+    first = run_command(patient_fetch(3s))
+    expect first.exit_code == 1 and first.stdout == "0 minutes ready\n1 minute ready\n"
+    expect status() == CommandResult {
+      stdout: """
+        finished/a: complete; 1:00 of 1:00 ready
+        b: not started; 0:00 of 2:00 ready
+        finished/c: complete; 0:00 of 4:00 ready
+        1 minute ready
+
+        """,
+    }
+
+    expect first.stderr.count("\"b\": passed over") == 1
+    Publisher.publish("a", 4096)
+    second = run_command(patient_fetch(3s))
+    expect second.exit_code == 1 and second.stderr.contains("\"a\": revised")
+    expect second.stdout == "1 minute ready\n0 minutes ready\n1 minute ready\n"
+  })
+}
+
 test "a file is left for another time at its third revision, unless that completes it"
     with scenarios {
   with_tool(() => {
