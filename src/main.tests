@@ -370,6 +370,41 @@ test "a refused lesson holds up neither a later one nor a revision" with scenari
   })
 }
 
+test "whichever file is refused, from any start, the others are brought up to date" with scenarios {
+  set_time_limit(120s)
+  with_tool(() => {
+    Publisher.lose_signal_after(each(0..=6))
+    _ = run_fetch()
+    Publisher.regain_signal()
+
+    position = each(0..names.size)
+    refused = names[position]
+    before = status().stdout.lines()[position].cut(';').0
+    Publisher.stop_answering_about(refused)
+    others = names.filter(name => name != refused)
+    for name in others {
+      if each(false, true) { Publisher.publish(name, 9000) }
+    }
+
+    expect start_command(patient_fetch(10s)).wait_for_exit(16s) == 1
+    for name in others {
+      expect read_file_bytes("home/finished/{name}") == Publisher.current(name)
+    }
+
+    expect status().stdout.lines()[position].cut(';').0 == before
+  })
+}
+
+test "wherever a tunnel begins and ends, the pieces arrive in study order" with scenarios {
+  set_time_limit(120s)
+  with_tool(() => {
+    Publisher.plan_tunnel(each(0..6), each(1..=7))
+    fetched = run_command(patient_fetch(1m))
+    expect fetched.exit_code == 0 and not fetched.stderr.contains("passed over")
+    expect Publisher.take_pieces() == ["sheet 0", "one 0", "one 1", "one 2", "two 0", "two 1"]
+  })
+}
+
 test "a file is left for another time at its third revision, unless that completes it"
     with scenarios {
   with_tool(() => {

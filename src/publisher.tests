@@ -23,6 +23,7 @@ pub shared type FakePublisher {
   pub pieces: List<Text> = [],
   pub requests: List<Text> = [],
   pub unreachable: Set<Text> = Set(),
+  pub lost_requests: List<Int> = [],
   pub answers_left: Int? = none,
   pub coming_revisions: List<ComingRevision> = [],
   pub fixed_revision: Int? = none,
@@ -46,6 +47,11 @@ pub fn FakePublisher.stop_numbering_revisions(edit self) { @fixed_revision = 1 }
 
 pub fn FakePublisher.lose_signal_after(edit self, answers: Int) { @answers_left = answers }
 
+// So many requests get no answer, from this position in `requests` on.
+pub fn FakePublisher.plan_tunnel(edit self, start: Int, length: Int) {
+  for position in start..start + length { @lost_requests.push(position) }
+}
+
 pub fn FakePublisher.stop_answering_about(edit self, name: Str) { @unreachable.add(name) }
 
 pub fn FakePublisher.regain_signal(edit self) { @answers_left = none }
@@ -63,7 +69,7 @@ pub fn FakePublisher.take_requests(edit self) -> List<Text> { replace(edit @requ
 pub FakePublisher is Publisher {
   fn respond(edit self, name: Str, start: Int, length: Int) -> (u8, List<u8>) {
     @requests.push(if length == 0 { "{name}?" } else { "{name} {start / piece_size}" })
-    if @unreachable.has(name) { return (7, []) }
+    if @unreachable.has(name) or @lost_requests.has(@requests.size - 1) { return (7, []) }
     if @answers_left is some(left) {
       if left == 0 { return (7, []) }
       @answers_left = left - 1
