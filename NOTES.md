@@ -1,19 +1,28 @@
 # Notes
 
 ## Open questions
-- **Should a file that never answers be passed over?** Any failure but exit code 66 is taken for a
-  tunnel. So one lesson that the school refuses holds up the later ones, and also every check for
-  revisions. Trying other files meanwhile would notice those, at a cost in short stretches of
-  signal.
+- **Should a tunnel give a passed-over file its place back?** It doesn't: after the tunnel, the
+  fetch goes on with the piece that it was asking for. So if a moment of signal got a file passed
+  over by mistake, a piece of a later file can arrive before the one that study is waiting for.
+- **Should passed-over files take their turn as probes?** They do, as the ticket says of all the
+  other files. Each such turn costs two seconds, so where dozens of files in a row are refused and
+  only a few are answered, patience can run out before a later one is reached.
+- **Does a passed-over file's piece call for another probe?** It doesn't. Each time that it's due,
+  it's asked for once, and the fetch moves on.
 
 ## Rules that must always hold
 1. A range is recorded as present only after its bytes are on disk.
 2. A finished lesson never mixes pieces from different revisions.
 3. Ready minutes count only unbroken beginnings of lessons, in course order, whose required
    worksheets are complete.
-4. The next piece fetched is the one that my study time is waiting for.
+4. The next piece fetched is the one that my study time is waiting for, except that a passed-over
+   file is asked for on its own schedule. A plain tunnel, where every request fails and then every
+   request is answered, passes nothing over.
 5. Shutting the laptop costs me at most the piece that was on its way.
 6. A finished file is never overwritten or deleted, since I may have written in it.
+7. While the source answers for the other files, one that it keeps refusing never keeps them from
+   being fetched or checked for revisions, and the fetch still ends when patience runs out.
+8. Two names that differ only in case are never both accepted.
 
 ## Other rules
 - Counting stops at the first gap: a later lesson doesn't count while an earlier one is unfinished.
@@ -35,8 +44,11 @@
   number that's taken by anything else, even by a symbolic link, is skipped and left as it is.
 - A file that the source lacks, or that's revised three times in one fetch, is left for another
   time, and the rest go on. If it was already finished, it still counts.
-- A piece that gets no answer is asked for again every two seconds, and later pieces wait for it.
-  The fetch stops after 30 minutes with no answer, or as `--patience` says.
+- Patience runs from the start of the first unanswered request, and is looked at after each one.
+- A check for revisions that gets no answer costs a pause of two seconds, and is then put off until
+  no piece is wanted but those of passed-over files.
+- A passed-over file that's due goes ahead of any other piece, even an earlier lesson's. If several
+  are due, they go in course order. Asking every two seconds leaves a file's count of pieces alone.
 - A file is read back just before it's finished. Otherwise stored pieces are read again only if the
   file's size or time has changed, or work on it was cut short, or with `--recheck`.
 - Damage that a fetch has reported stays known, even if that fetch is cut short. `status --recheck`

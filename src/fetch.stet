@@ -7,6 +7,7 @@ import ./course { Course, FileName }
 import ./filling { Filling }
 import ./inventory { Edition, Inventory, Layout, PieceSize, Range }
 import ./recovery
+import ./refusals { Refusals, retry_pause }
 import ./shelf { Shelf }
 import ./source { Source }
 import ./status
@@ -24,13 +25,13 @@ pub data Job {
 // A source that named a new revision in every answer would otherwise keep one file going forever.
 const max_restarts = 3
 
-const retry_pause = 2s
-
 type Fetcher {
   job: Job,
   stock: Stock = Stock {},
   fillings: Map<Text, Filling> = Map(),
   agenda: Agenda = Agenda(),
+  refusals: Refusals,
+  reported_refusals: Set<Text> = Set(),
   restarts: Map<Text, Int> = Map(),
   given_up: Set<Text> = Set(),
   silent_since: MonotonicTime? = none,
@@ -77,8 +78,8 @@ pub fn run(take job: Job) -> Bool {
   ]
 
   _lock = job.shelf.take_over()
-  var fetcher = Fetcher { job }
-  names = fetcher.job.course.files()
+  names = job.course.files()
+  var fetcher = Fetcher { job, refusals: Refusals(names) }
   for position, name in names {
     invariant every later in position..names.size { not fetcher.stock.files.has(names[later]) }
 
@@ -110,50 +111,95 @@ fn Fetcher.take_stock(edit self, name: FileName) {
   if @stock.is_complete(name) { @agenda.add_check(name) }
 }
 
+fn Fetcher.wanted(self) -> FileName? { @refusals.next_file(@stock, @job.course.lessons, @given_up) }
+
 fn Fetcher.fetch_all(edit self) -> Bool {
-  // Each piece that's asked for is of the first file that's wanted just then.
+  // Each piece that's asked for is of the file that's wanted just then.
   claim before Fetcher.attempt(fetcher, step) {
-    if step is :piece(name) {
-      fetcher.stock.next_file(fetcher.job.course.lessons, fetcher.given_up) == name
-    }
+    if step is :piece(name) { fetcher.wanted() == name }
   }
 
   claim if succeeds and result { @stock.has_all(@job.course.lessons) }
 
-  while @agenda.next(@stock.next_file(@job.course.lessons, @given_up)) is some(step) {
+  loop {
     asked_at = Clock.monotonic()
+    @refusals.note_time(asked_at)
+    step = @agenda.next(@wanted()) else {
+      if @stock.next_file(@job.course.lessons, @given_up) is none { return @given_up.is_empty() }
+      if not pause() { return false }  // Only passed-over files are left.
+      continue
+    }
+
     failure = @attempt(step)
     if failure is some(:no_answer(reason)) {
-      @agenda.note_silence(step)
-      if @silent_since is none {
-        Log.line("{step.file()}: no answer from the source: {reason}")
-      }
-
-      if not @wait_for_signal(asked_at) { return false }
+      if not @handle_silence(step, reason, asked_at) { return false }
       continue
     }
 
     @silent_since = none
     @agenda.note_answer(step)
+    if step is :piece(name) {
+      @refusals.note_answer(name)
+      if failure is none { @refusals.count_piece() }
+    }
+
     if failure is some(:no_such_file) { @give_up(step.file(), "the source doesn't have it") }
     @report_minutes()
   }
-
-  @given_up.is_empty()
 }
 
-// Returns false if patience has run out. The pause doesn't grow, since the stretch between two
-// tunnels may be short. The monotonic clock stops while the laptop sleeps, so that doesn't count.
-fn Fetcher.wait_for_signal(edit self, asked_at: MonotonicTime) -> Bool {
-  since = @silent_since else asked_at
-  @silent_since = since
-  if Clock.monotonic() - since >= @job.patience {
-    Log.line("stopping for now; the next fetch goes on from here")
-    return false
+// Tells a refusal from a tunnel, and pauses only for a tunnel. Returns false if it's time to stop.
+fn Fetcher.handle_silence(edit self, step: Step, reason: Str, asked_at: MonotonicTime) -> Bool {
+  // Whatever a probe is told, it changes nothing that's stored and doesn't renew the patience.
+  claim identical(@stock, old @stock) and identical(@given_up, old @given_up)
+  claim @silent_since == ((old @silent_since) else asked_at)
+
+  // A file is only passed over at its second silence, with an answered probe between the two.
+  claim every file, _ in @refusals.passed_over {
+    (old @refusals).passed_over.has(file)
+      or (step is :piece(name) and name == file and (old @refusals).suspect == name)
   }
 
-  tasks.sleep(retry_pause) is :woke
+  claim before Refusals.note_answered_probe(_, silent) {
+    step == :piece(silent) and any Source.answers(_, other) returned true { other != silent }
+  }
+
+  @agenda.note_silence(step)
+  if @silent_since is none {
+    Log.line("{step.file()}: no answer from the source: {reason}")
+  }
+
+  since = @silent_since else asked_at
+  @silent_since = since
+  if not @has_patience(since) { return false }
+
+  :piece(name) = step else return pause()
+  if @refusals.note_silence(name, Clock.monotonic()) {
+    if not @reported_refusals.has(name) {
+      Log.line("{name}: passed over for now, since the source seems to refuse it: {reason}")
+      @reported_refusals.add(name)
+    }
+
+    return true
+  }
+
+  if @refusals.next_probe(name) is some(other) and @job.source.answers(other) {
+    @refusals.note_answered_probe(name)
+    return true
+  }
+
+  @has_patience(since) and pause()
 }
+
+// The monotonic clock stops while the laptop sleeps, so that doesn't count.
+fn Fetcher.has_patience(self, since: MonotonicTime) -> Bool {
+  if Clock.monotonic() - since < @job.patience { return true }
+  Log.line("stopping for now; the next fetch goes on from here")
+  false
+}
+
+// The pause doesn't grow, since the stretch between two tunnels may be short.
+fn pause() -> Bool { tasks.sleep(retry_pause) is :woke }
 
 fn Fetcher.range_for(self, step: Step) -> Range {
   :piece(name) = step else return Range { start: 0, end: 0 }
@@ -255,6 +301,12 @@ fn Fetcher.follow(edit self, name: Str, edition: Edition) {
 }
 
 fn Fetcher.finish_if_complete(edit self, name: Str) {
+  // These are its share of the claims on `run`, whose proof is too large without them.
+  claim before io.save(path, _, _) { path == (old @job.shelf).record(name) }
+  claim before io.rename_new(from, to, durable) {
+    durable and (old @job.shelf).is_onward_move(from, to)
+  }
+
   if @stock.is_complete(name) and @fillings.swap_remove(name) is some(filling) { filling.finish() }
 }
 

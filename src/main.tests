@@ -273,13 +273,15 @@ test "a fetch stops when its patience runs out" with scenarios {
   })
 }
 
-test "patience is half an hour, with a request every two seconds" with scenarios {
+test "patience is half an hour, with a piece and a probe every two seconds" with scenarios {
   set_time_limit(120s)
   with_tool(() => {
     Publisher.lose_signal_after(0)
     fetching = start_command("fetch course home --source get")
     wait(21s)
-    expect Publisher.take_requests() == List.filled(11, Text("sheet 0"))
+    probes: List<Text> = ["one?", "two?"]
+    expect Publisher.take_requests()
+      == List.filled_by(22, at => if at % 2 == 0 { Text("sheet 0") } else { probes[at / 2 % 2] })
     wait(29m + 35s)
     expect fetching.exit_code() is none
     expect fetching.wait_for_exit(10s) == 1

@@ -53,6 +53,12 @@ pub fn Source.ask(self, file: FileName, start: Int, length: Int) -> Answer {
   parse(output, start, length)
 }
 
+// Whether the source has anything to say about this file, even that there's none.
+pub fn Source.answers(self, file: FileName) -> Bool {
+  _ = @ask(file, 0, 0) catch Failure(failure) { return failure is :no_such_file }
+  true
+}
+
 fn complaint(run: exec.RunResult) -> Text {
   messages = run.error.utf8_lossy()
   last_line = messages.trim().lines().last() else return "exit code {run.code()}"

@@ -83,7 +83,7 @@ pub fn Stock.ready_minutes(self, course: Course) -> Int {
   @ready_by_lesson(course.lessons).sum() / 60
 }
 
-fn Stock.wants(self, file: Str, given_up: Set<Text>) -> Bool {
+pub fn Stock.wants(self, file: Str, given_up: Set<Text>) -> Bool {
   claim result == not (@has_every_byte(file) or given_up.has(file))
 
   not @is_complete(file) and not given_up.has(file)
