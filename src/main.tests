@@ -407,6 +407,121 @@ test "wherever a tunnel begins and ends, the pieces arrive in study order" with 
   })
 }
 
+fn take_requests() -> Text { Publisher.take_requests().join(", ") }
+
+test "a passed-over lesson that's answered has its place again, and a fresh count" with scenarios {
+  with_tool(() => {
+    list_abc(b: 3, c: 5)
+    for request in [1, 3, 5, 9, 11] { Publisher.plan_tunnel(request, 1) }
+    fetched = run_command(patient_fetch(1s))  // That leaves no time for a pause.
+    expect fetched.exit_code == 0 and fetched.stderr.count("passed over") == 1
+    expect take_requests()
+      == "a 0, b 0, a?, b 0, c 0, b 0, c 1, c 2, b 0, b 1, c?, b 1, c 3, b 1, b 2, c 4"
+  })
+}
+
+test "a lesson that's refused until the next is finished completes the course" with scenarios {
+  with_tool(() => {
+    list_abc()
+    for request in [1, 3] { Publisher.plan_tunnel(request, 1) }
+    expect run_command(patient_fetch(3s)) == CommandResult {
+      stdout: "0 minutes ready\n1 minute ready\n7 minutes ready\n",
+      stderr: """
+        "b": no answer from the source: "exit code 7"
+        "b": passed over for now, since the source seems to refuse it: "exit code 7"
+
+        """,
+    }
+  })
+}
+
+test "a tunnel that ends at a probe passes nothing over" with scenarios {
+  with_tool(() => {
+    list_abc()
+    Publisher.plan_tunnel(0, 3)
+    expect run_command(patient_fetch(8s)) == CommandResult {
+      stdout: "0 minutes ready\n1 minute ready\n3 minutes ready\n7 minutes ready\n",
+      stderr: "\"a\": no answer from the source: \"exit code 7\"\n",
+    }
+
+    expect take_requests() == "a 0, b?, a 0, c?, a 0, b 0, c 0"
+  })
+}
+
+test "with nothing else to fetch, each passed-over file is asked for every two seconds"
+    with scenarios {
+  with_tool(() => {
+    list_abc()
+    for name in ["b", "c"] { Publisher.stop_answering_about(name) }
+    fetching = start_command(patient_fetch(1m))
+    wait(3s)
+    expect take_requests() == "a 0, b 0, a?, b 0, c 0, b?, c 0, a?, c 0, b 0"
+    wait(4s)
+    expect take_requests() == "b 0, c 0, b 0, c 0"
+
+    Publisher.withdraw("b")
+    for name in ["b", "c"] { Publisher.answer_again_about(name) }
+    expect fetching.wait_for_exit(2s) == 1
+    expect take_requests() == "b 0, c 0"
+    expect read_file_bytes("home/finished/c") == Publisher.current("c")
+  })
+}
+
+test "a check that was put off takes turns with a passed-over file" with scenarios {
+  with_tool(() => {
+    list_abc()
+    Publisher.stop_answering_about("b")
+    expect run_command(patient_fetch(1s)).exit_code == 1
+    _ = take_requests()
+
+    Publisher.stop_answering_about("c")
+    Publisher.publish("c", 100)
+    fetching = start_command(patient_fetch(10s))
+    wait(5s)
+    expect take_requests() == "b 0, a?, b 0, a?, c?, b 0, c?, b 0, c?"
+    Publisher.answer_again_about("c")
+    expect fetching.wait_for_exit(15s) == 1
+    expect read_file_bytes("home/finished/c") == Publisher.current("c")
+  })
+}
+
+test "exit code 66 answers a probe, and nothing more is made of it" with scenarios {
+  with_tool(() => {
+    list_abc()
+    Publisher.stop_answering_about("a")
+    Publisher.withdraw("b")
+    Publisher.revise_after(1, "b", 100)
+    fetched = run_command(patient_fetch(1s))
+    expect fetched.exit_code == 1 and not fetched.stderr.contains("left for another time")
+    expect take_requests() == "a 0, b?, a 0, b 0, a 0, c 0, a 0, a 0"
+  })
+}
+
+test "an answered probe doesn't renew the patience" with scenarios {
+  with_tool(() => {
+    list_abc()
+    Publisher.stop_answering_about("c")
+    Publisher.lose_signal_after(2)
+    fetching = start_command(patient_fetch(20s))
+    wait(15s)
+    Publisher.regain_signal()
+    expect fetching.wait_for_exit(8s) == 1
+    expect fetching.stderr().contains("\"c\": passed over")
+  })
+}
+
+test "there's no probe without patience, or without another file" with scenarios {
+  with_tool(() => {
+    Publisher.stop_answering_about("one")
+    expect run_fetch().exit_code == 1
+    expect take_requests() == "sheet 0, one 0"
+
+    write_file("course", `{"lessons": [{"file": "one", "seconds": 60}]}`)
+    expect run_command(patient_fetch(3s)).exit_code == 1
+    expect take_requests() == "one 0, one 0, one 0"
+  })
+}
+
 test "a file is left for another time at its third revision, unless that completes it"
     with scenarios {
   with_tool(() => {

@@ -54,6 +54,8 @@ pub fn FakePublisher.plan_tunnel(edit self, start: Int, length: Int) {
 
 pub fn FakePublisher.stop_answering_about(edit self, name: Str) { @unreachable.add(name) }
 
+pub fn FakePublisher.answer_again_about(edit self, name: Str) { _ = @unreachable.swap_remove(name) }
+
 pub fn FakePublisher.regain_signal(edit self) { @answers_left = none }
 
 pub fn FakePublisher.current(self, name: Str) -> List<u8> {
