@@ -164,6 +164,11 @@ fn Fetcher.handle_silence(edit self, step: Step, reason: Str, asked_at: Monotoni
     step == :piece(silent) and any Source.answers(_, other) returned true { other != silent }
   }
 
+  // A refused file can't go ahead of the others again until they've had a piece.
+  claim if succeeds and result and step is :piece(name) {
+    @refusals.passed_over.get(name)?.pieces_left != 0
+  }
+
   @agenda.note_silence(step)
   if @silent_since is none {
     Log.line("{step.file()}: no answer from the source: {reason}")

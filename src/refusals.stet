@@ -88,7 +88,6 @@ pub fn Refusals.note_silence(edit self, name: FileName, now: MonotonicTime) -> B
     other == name or @passed_over.get(other) == (old @passed_over).get(other)
   }
 
-  // It can't go ahead of the others again until they've had a piece.
   claim if @passed_over.get(name) is some(retry) { retry.pieces_left > 0 }
 
   is_suspect = @suspect.take() == name
