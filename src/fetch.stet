@@ -170,7 +170,8 @@ fn Fetcher.handle_silence(edit self, step: Step, reason: Str, asked_at: Monotoni
   }
 
   @agenda.note_silence(step)
-  if @silent_since is none {
+  is_known_refusal = step is :piece(_) and @refusals.passed_over.has(step.file())
+  if @silent_since is none and not is_known_refusal {
     Log.line("{step.file()}: no answer from the source: {reason}")
   }
 

@@ -364,7 +364,13 @@ test "a refused lesson holds up neither a later one nor a revision" with scenari
         """,
     }
 
-    expect first.stderr.count("\"b\": passed over") == 1
+    expect first.stderr == """
+      "b": no answer from the source: "exit code 7"
+      "b": passed over for now, since the source seems to refuse it: "exit code 7"
+      stopping for now; the next fetch goes on from here
+
+      """
+
     Publisher.publish("a", 4096)
     second = run_command(patient_fetch(3s))
     expect second.exit_code == 1 and second.stderr.contains("\"a\": revised")

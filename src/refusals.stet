@@ -10,8 +10,7 @@ pub const retry_pause = 2s
 
 const max_interval = 64
 
-// A passed-over file waits for `interval` pieces of other files, of which `pieces_left` are to
-// come.
+// A passed-over file waits for `interval` pieces of other files, with `pieces_left` still to come.
 pub data Retry { interval: Int, pieces_left: Int }
   where 1 <= interval <= max_interval and 0 <= pieces_left <= interval
 
