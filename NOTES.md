@@ -1,20 +1,15 @@
 # Notes
 
 ## Open questions
-- **Should a tunnel give a passed-over file its place back?** It doesn't: after the tunnel, the
-  fetch goes on with the piece that it was asking for. So if a moment of signal got a file passed
-  over by mistake, a piece of a later file can arrive before the one that study is waiting for.
-- **Should passed-over files take their turn as probes?** They do, as the ticket says of all the
-  other files. Each such turn costs two seconds, so where dozens of files in a row are refused and
-  only a few are answered, patience can run out before a later one is reached.
-- **Does a passed-over file's piece call for another probe?** It doesn't. Each time that it's due,
-  it's asked for once, and the fetch moves on.
+- **Should a running fetch read the list again?** It doesn't. So if I add a lesson and bookmark it
+  while a fetch runs, that fetch doesn't have the lesson in its list. It warns and goes on as with
+  no bookmark, and may then fetch studied files again, or set aside those that I've written in.
 
 ## Rules that must always hold
 1. A range is recorded as present only after its bytes are on disk.
 2. A finished lesson never mixes pieces from different revisions.
 3. Ready minutes count only unbroken beginnings of lessons, in course order, whose required
-   worksheets are complete.
+   worksheets are complete. They're counted from my bookmark, if there is one.
 4. The next piece fetched is the one that my study time is waiting for, except that a passed-over
    file is asked for on its own schedule. A plain tunnel, where every request fails and then every
    request is answered, passes nothing over.
@@ -23,14 +18,27 @@
 7. While the source answers for the other files, one that it keeps refusing never keeps them from
    being fetched or checked for revisions, and the fetch still ends when patience runs out.
 8. Two names that differ only in case are never both accepted.
+9. Ready minutes never include time before my bookmark, and nothing behind me ever lowers them. A
+   file is *behind me* if no unstudied lesson is that file or requires it.
+10. Once a fetch has followed my bookmark, it spends no request on a file that's behind me, and
+    never changes or moves one.
+11. A bookmark that was set survives a kill or a power cut. If setting it is cut short, or two are
+    set at once, I have one whole bookmark or the other.
 
 ## Other rules
 - Counting stops at the first gap: a later lesson doesn't count while an earlier one is unfinished.
 - A lesson plays from its first byte at an even rate, so a third of its bytes is a third of its
   length.
 - Each answer names the revision that its bytes came from, and the source is trusted on that.
-- Counting starts at the first lesson in the list, and a deleted file is fetched again. To move on
-  from a lesson you've studied, take it off the list. Files that aren't listed are left alone.
+- A deleted file is fetched again, unless it's behind me. Files that aren't listed are left alone.
+- `end` is saved as the lesson's length at that moment. If the list later makes the lesson longer,
+  the rest of it is unstudied.
+- A bookmark is damaged if it fails its checksum, or isn't a plain file. One that the disk won't
+  read stops the command with exit code 3, so that a passing fault exposes no file that's behind me.
+- A running fetch warns once more for each new bookmark that it can't use.
+- A file that's needed again has a fresh start in that fetch: it's no longer passed over or left for
+  another time, and if it's finished, it's checked for revisions again, in course order.
+- Moving the bookmark doesn't renew the patience.
 - Names have no folders, control characters or marks of text direction in them, and don't begin with
   `.`, `-` or `+`. A lesson is listed once, but lessons may share a worksheet. An unknown field in
   the list is refused.
@@ -49,6 +57,10 @@
   no piece is wanted but those of passed-over files.
 - A passed-over file that's due goes ahead of any other piece, even an earlier lesson's. If several
   are due, they go in course order. Asking every two seconds leaves a file's count of pieces alone.
+- A tunnel doesn't give a passed-over file its place back: after it, the fetch goes on with the
+  piece that it was asking for.
+- Passed-over files take their turn as probes, like any other file that isn't behind me.
+- A passed-over file's piece calls for no new probe. Each time that it's due, it's asked for once.
 - A file is read back just before it's finished. Otherwise stored pieces are read again only if the
   file's size or time has changed, or work on it was cut short, or with `--recheck`.
 - Damage that a fetch has reported stays known, even if that fetch is cut short. `status --recheck`
@@ -62,7 +74,7 @@
   the next fetch sets it aside and restores it. One that was only added to at its end stays, and
   counts.
 - A symbolic link that leads out of partial/, finished/ or records/ isn't followed. In place of a
-  course's file, it stops either command with exit code 3.
+  file that isn't behind me, it stops any command with exit code 3.
 - If an intact finished file also has a copy in partial/, as after a backup is restored, the
   finished one counts, and a fetch deletes the other.
 - Mending a gap in the middle of a file takes room for a second copy of it. So does going on with a
