@@ -3,6 +3,7 @@ import exec
 import io
 import tasks
 import ./agenda { Agenda, Step }
+import ./bookmark { Remainder }
 import ./course { Course, FileName }
 import ./filling { Filling }
 import ./inventory { Edition, Inventory, Layout, PieceSize, Range }
@@ -323,10 +324,10 @@ fn Fetcher.give_up(edit self, name: Str, reason: LogLine) {
 
 fn Fetcher.report_minutes(edit self) {
   claim before Console.print(line) {
-    line == status.total_line((old @stock).ready_minutes(old @job.course))
+    line == status.total_line((old @stock).ready_minutes(Remainder { course: old @job.course }))
   }
 
-  minutes = @stock.ready_minutes(@job.course)
+  minutes = @stock.ready_minutes(Remainder { course: @job.course })
   if @reported_minutes != minutes { Console.print(status.total_line(minutes)) }
   @reported_minutes = minutes
 }

@@ -1,4 +1,5 @@
 // The status command: what's stored, and how many minutes are ready. It needs no source.
+import ./bookmark { Remainder }
 import ./course { Course }
 import ./inventory { Inventory }
 import ./shelf { Shelf }
@@ -11,7 +12,7 @@ pub fn report(course: Course, shelf: Shelf, rereads: Bool) -> Text {
 
   // The total is worked out for this course, from what the surveys found and nothing else.
   claim before Stock.ready_minutes(stock, counted) {
-    counted == course
+    counted.course == course
       and every name, stored in stock.files { was_surveyed(shelf, name, rereads, stored) }
   }
 
@@ -45,7 +46,7 @@ pub fn report(course: Course, shelf: Shelf, rereads: Bool) -> Text {
     lines.add("{times.get(name) else ""}\n")
   }
 
-  lines + total_line(stock.ready_minutes(course))
+  lines + total_line(stock.ready_minutes(Remainder { course }))
 }
 
 pub fn total_line(minutes: Int) -> Text { "{minutes.with_noun("minute", "minutes")} ready" }

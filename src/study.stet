@@ -1,5 +1,6 @@
 // How much uninterrupted study the stored pieces allow.
-import ./course { Course, FileName, Lesson }
+import ./bookmark { Remainder }
+import ./course { FileName, Lesson }
 import ./inventory { Inventory }
 
 // What's stored of each file, by its name. A file that hasn't been started has no entry.
@@ -76,11 +77,28 @@ pub fn Stock.ready_by_lesson(self, lessons: [Lesson]) -> List<Int> {
   ready
 }
 
-// Rounds down, so that it never promises time that isn't there.
-pub fn Stock.ready_minutes(self, course: Course) -> Int {
-  claim result * 60 <= @ready_by_lesson(course.lessons).sum() < (result + 1) * 60
+// The same for the lessons that are left, less the time that the learner has studied in the first.
+pub fn Stock.ready_ahead(self, left: Remainder) -> List<Int> {
+  claim result.size <= left.course.lessons.size
+  claim every position in 0..left.course.lessons.size {
+    @can_reach(left.course.lessons, position) == (position < result.size)
+  }
 
-  @ready_by_lesson(course.lessons).sum() / 60
+  claim every position, seconds in result {
+    studied = if position == 0 { left.at else 0 } else { 0 }
+    seconds == max(@unbroken_share(left.course.lessons[position]) - studied, 0)
+  }
+
+  var ready = @ready_by_lesson(left.course.lessons)
+  if not ready.is_empty() and left.at is some(at) { ready[0] = max(ready[0] - at, 0) }
+  ready
+}
+
+// Rounds down, so that it never promises time that isn't there.
+pub fn Stock.ready_minutes(self, left: Remainder) -> Int {
+  claim result * 60 <= @ready_ahead(left).sum() < (result + 1) * 60
+
+  @ready_ahead(left).sum() / 60
 }
 
 pub fn Stock.wants(self, file: Str, given_up: Set<Text>) -> Bool {

@@ -1,3 +1,4 @@
+import ./course { Course }
 import ./inventory { digest_of }
 import ./samples { holding, piece_size }
 
@@ -15,7 +16,7 @@ fn minutes_with(a: [Int] = [], one: [Int] = [], b: [Int] = [], two: [Int] = []) 
     if not pieces.is_empty() { stock.files[file] = holding(2 * piece_size, pieces) }
   }
 
-  stock.ready_minutes(two_lessons)
+  stock.ready_minutes(Remainder { course: two_lessons })
 }
 
 test "only an unbroken beginning counts" {
@@ -38,9 +39,9 @@ test "nothing counts after an interruption" {
 test "seconds are added up before they're rounded to minutes" {
   lessons: List<Lesson> = [Lesson { file: "one", seconds: 59 }, Lesson { file: "two", seconds: 60 }]
   var stock = Stock { files: Map.of_pairs([("one", holding(1, [0]))]) }
-  expect stock.ready_minutes(Course { lessons }) == 0
+  expect stock.ready_minutes(Remainder { course: Course { lessons } }) == 0
   stock.files["two"] = holding(2 * piece_size, [0])
-  expect stock.ready_minutes(Course { lessons }) == 1
+  expect stock.ready_minutes(Remainder { course: Course { lessons } }) == 1
 }
 
 test "an empty lesson gives no time, and interrupts nothing" {
@@ -72,14 +73,15 @@ fn stock_of(pieces: u8) -> Stock {
 }
 
 test "from any start, no other choice of as many pieces gives more minutes" {
-  minutes = List.filled_by(256, pieces => stock_of(u8(pieces)).ready_minutes(two_lessons))
+  minutes = List.filled_by(256, pieces => stock_of(u8(pieces))
+    .ready_minutes(Remainder { course: two_lessons }))
   for start in 0..256 {
     var stock = stock_of(u8(start)), count = start.count_ones()
     while stock.next_file(two_lessons.lessons, Set()) is some(file) {
       edit stored = stock.files.get(file) else panic("every file is started")
       stored.add(stored.first_gap, digest_of(""))
       count += 1
-      ours = stock.ready_minutes(two_lessons)
+      ours = stock.ready_minutes(Remainder { course: two_lessons })
       for other in 0..256 {
         if (other & start) == start and other.count_ones() == count {
           expect minutes[other] <= ours
@@ -89,4 +91,20 @@ test "from any start, no other choice of as many pieces gives more minutes" {
 
     expect count == 8
   }
+}
+
+test "from any stock, just the ready seconds from my time on are counted" {
+  at: u32 = each(0, 1, 299, 300, 301, 599)
+  for pieces in 0..256 {
+    stock = stock_of(u8(pieces))
+    whole = stock.ready_by_lesson(two_lessons.lessons)
+    ahead = List.filled_by(whole.sum(), second => second).count(second => second >= at)
+    expect stock.ready_minutes(Remainder { course: two_lessons, at }) == ahead / 60
+  }
+}
+
+test "a lesson that's become empty takes nothing from the next" {
+  stock = Stock { files: Map.of_pairs([("one", holding(0, [])), ("two", holding(1, [0]))]) }
+  lessons: List<Lesson> = [Lesson { file: "one", seconds: 60 }, Lesson { file: "two", seconds: 60 }]
+  expect stock.ready_ahead(Remainder { course: Course { lessons }, at: 30 }) == [0, 60]
 }
