@@ -1,8 +1,19 @@
 // The learner's place in the course, and what's left to study from there.
+//
+// It's saved as one line: a checksum, a space and the bookmark in JSON.
+import crc
+import io
+import json { Json }
 import ./course { Course, FileName }
+import ./shelf { Shelf }
 
 // It has a name and not a position, so that it outlasts edits to the list.
 pub data Bookmark { lesson: FileName, seconds: u32 }
+
+Bookmark is Json { is_saved = true }
+
+// What a folder holds.
+pub type Saved = absent | damaged | intact(Bookmark)
 
 // The unstudied lessons, as a course of their own. A file that isn't one of its files is behind the
 // learner. `at` is the learner's time in its first lesson, or none if there's no bookmark.
@@ -19,3 +30,45 @@ pub fn Bookmark.remainder(self, course: Course) -> Remainder? {
 
   Remainder { course: Course { lessons: course.lessons[first..] }, at }
 }
+
+// With no bookmark that can be used, the whole course is left. It warns of one that can't.
+pub fn Saved.remainder(self, course: Course) -> Remainder {
+  match self {
+    :absent => {}
+    :damaged => Log.line("the bookmark is damaged, so it's ignored")
+    :intact(bookmark) => {
+      if bookmark.remainder(course) is some(left) { return left }
+      Log.line("{bookmark.lesson}: not a lesson in the list, so the bookmark there is ignored")
+    }
+  }
+
+  Remainder { course }
+}
+
+// It takes no lock, since a fetch holds the folder's. Of two saves at once, the later one wins.
+pub fn Bookmark.save(self, shelf: Shelf) {
+  io.make_folders(shelf.folder)
+  io.save(shelf.bookmark(), @encode())
+}
+
+const max_saved_bytes = 4096  // The longest name takes far less.
+
+// A disk that won't read the file is a failure, and isn't damage. Otherwise a passing fault would
+// let a fetch mend the files that the learner has written in.
+pub fn read(shelf: Shelf) -> Saved {
+  stat = io.stat_no_follow(shelf.bookmark()) else return :absent
+  if stat.kind is not :file or stat.size > max_saved_bytes { return :damaged }
+  line = io.read(shelf.bookmark()) catch io.Error { reason: :missing, .. } { return :absent }
+  :intact(decode(line) else return :damaged)
+}
+
+fn Bookmark.encode(self) -> Text { checked_line(json.encode(self)) }
+
+fn decode(line: [u8]) -> Bookmark? {
+  (_, some(rest)) = (try line.utf8()).cut(' ') else return none
+  text = rest.trim_suffix("\n")
+  if checked_line(text).bytes != line { return none }
+  json.try_decode<Bookmark>(text)
+}
+
+fn checked_line(text: Str) -> Text { "{crc.crc32(0, text).hex(8)} {text}\n" }

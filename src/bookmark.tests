@@ -1,4 +1,8 @@
+import file_details
+import system { FakeDisk }
 import ./course { Lesson }
+
+with Fs, Disk, FileInfo, FileControl = FakeDisk.new()
 
 const abc = Course {
   lessons: [
@@ -26,4 +30,53 @@ test "at a lesson's length or past it, I'm at the start of the next" {
 
 test "a bookmark has no place in a list without its lesson" {
   expect Bookmark { lesson: each("w", "B", "d"), seconds: 0 }.remainder(abc) is none
+}
+
+fn home() -> Shelf { Shelf { folder: "home" } }
+
+const halfway = Bookmark { lesson: "b", seconds: 150 }
+
+test "a bookmark is read back as it was saved, even after a power cut" {
+  expect read(home()) is :absent
+  name: FileName = each("b", "leçon deux", "\"".repeat(255))
+  bookmark = Bookmark { lesson: name, seconds: each(0, 0xffff_ffff) }
+  bookmark.save(home())
+  Disk.restart(each(0..4))
+  expect read(home()) == :intact(bookmark)
+}
+
+// The checksum is zlib's.
+expect halfway.encode() == `012817c6 {"lesson":"b","seconds":150}` + "\n"
+
+test "a bookmark that's cut short, added to or changed in any bit is damaged" {
+  line = halfway.encode().into_bytes()
+  expect decode(line) == halfway and decode(line + line) is none
+  for at in 0..line.size {
+    expect decode(line[..at]) is none
+    for bit in 0..8 {
+      var changed = copy line
+      changed[at] ^= u8(1 << bit)
+      expect decode(changed) is none
+    }
+  }
+}
+
+test "so is anything else that has its name" {
+  io.make_folders("home")
+  match each(0..4) {
+    0 => io.save("home/bookmark", "")
+    1 => io.save("home/bookmark", "my notes".repeat(1000))
+    2 => io.make_folders("home/bookmark")
+    else => file_details.make_symlink("gone", "home/bookmark")
+  }
+
+  expect read(home()) is :damaged
+}
+
+test "a bookmark isn't saved through a link to a finished file" {
+  io.make_folders("home/finished")
+  io.save("home/finished/a", "my notes")
+  file_details.make_symlink("finished/a", "home/bookmark")
+  expect halfway.save(home()) fails io.Error { .. }
+  expect io.read_text("home/finished/a") == "my notes"
 }

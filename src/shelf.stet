@@ -4,6 +4,7 @@
 //     finished/NAME     a whole file, which is never written again
 //     records/NAME      which of its pieces are stored
 //     set-aside/N/NAME  a file that was finished once, and has been replaced
+//     bookmark          the learner's place in the course
 import io
 
 pub data Shelf { folder: Path }
@@ -24,6 +25,9 @@ fn Shelf.aside(self, number: Int, name: Str) -> Path { "{@folder}/set-aside/{num
 
 // Where a new copy of a partial file is made. No course's file begins with a dot.
 pub fn Shelf.scratch(self) -> Path { "{@folder}/partial/.copy" }
+
+// `inside` keeps a save from following a link, which might lead to a finished file.
+pub fn Shelf.bookmark(self) -> Path { @folder.inside("bookmark") else panic("a folder has a name") }
 
 // A file in partial/ or records/, which is the program's and not the learner's.
 pub spec fn Shelf.is_working_file(self, path: Path) -> Bool {
