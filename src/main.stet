@@ -4,6 +4,7 @@ import cli
 import io
 import json
 import system
+import ./bookmark
 import ./course { Course }
 import ./fetch
 import ./filling { Filling }
@@ -87,8 +88,10 @@ fn run(command: Command) -> u8 {
       if fetch.run(job) { 0 } else { unfinished }
     }
     :status(list, folder, options) => {
+      listed = read_course(list.path())
       shelf = Shelf { folder: folder.path() }
-      Console.print(status.report(read_course(list.path()), shelf, options.recheck))
+      left = bookmark.read(shelf).remainder(listed)
+      Console.print(status.report(listed, left, shelf, options.recheck))
       0
     }
   }

@@ -6,13 +6,13 @@ import ./shelf { Shelf }
 import ./study { Stock }
 import ./survey { Place, was_surveyed }
 
-// Returns a line for each file, and then the total.
-pub fn report(course: Course, shelf: Shelf, rereads: Bool) -> Text {
+// Returns a line for each file of the course, and then the total.
+pub fn report(course: Course, left: Remainder, shelf: Shelf, rereads: Bool) -> Text {
   claim never uses files except [files.read]
 
-  // The total is worked out for this course, from what the surveys found and nothing else.
+  // The total is worked out for what's left, from what the surveys found and nothing else.
   claim before Stock.ready_minutes(stock, counted) {
-    counted.course == course
+    counted == left
       and every name, stored in stock.files { was_surveyed(shelf, name, rereads, stored) }
   }
 
@@ -20,33 +20,41 @@ pub fn report(course: Course, shelf: Shelf, rereads: Bool) -> Text {
     any Stock.ready_minutes(_, _) returned minutes { result.ends_with(total_line(minutes)) }
   }
 
+  needed = left.course.files()
   var stock = Stock {}, places = Map<Text, Place>()
-  for name in course.files() {
+  for name in needed {
     found = survey.survey(shelf, name, rereads) else continue
     stock.files[name] = found.inventory
     places[name] = found.place
   }
 
-  ready = stock.ready_by_lesson(course.lessons)
+  ready = stock.ready_ahead(left)
   var times = Map<Text, Text>()
-  for position, lesson in course.lessons {
+  for position, lesson in left.course.lessons {
     seconds = if position < ready.size { ready[position] } else { 0 }
-    times[lesson.file] = "; {clock_time(seconds)} of {clock_time(lesson.seconds)} ready"
+    times[lesson.file] = if position == 0 and left.at is some(at) {
+      "; at {clock_time(at)}; {ready_time(seconds, Int(lesson.seconds) - at)}"
+    } else {
+      "; {ready_time(seconds, lesson.seconds)}"
+    }
   }
 
+  ahead = Set.of(needed)
   var lines = ""
   for name in course.files() {
     lines.add(
       if places.get(name) is some(place) and stock.files.get(name) is some(stored) {
         "{place.name}/{name}: {describe(stored)}"
-      } else {
+      } else if ahead.has(name) {
         "{name}: not started"
+      } else {
+        "{name}: studied"
       }
     )
     lines.add("{times.get(name) else ""}\n")
   }
 
-  lines + total_line(stock.ready_minutes(Remainder { course }))
+  lines + total_line(stock.ready_minutes(left))
 }
 
 pub fn total_line(minutes: Int) -> Text { "{minutes.with_noun("minute", "minutes")} ready" }
@@ -56,6 +64,10 @@ fn describe(stored: Inventory) -> Text {
   ranges = stored.ranges().map(range => "{range.start}-{range.end - 1}")
   listed = if ranges.is_empty() { "0 bytes" } else { "bytes {ranges.join(", ")}" }
   "{listed} of {stored.layout.edition.size}"
+}
+
+fn ready_time(ready: Int, length: Int) -> Text {
+  "{clock_time(ready)} of {clock_time(length)} ready"
 }
 
 fn clock_time(seconds: Int) -> Text { "{seconds / 60}:{(seconds % 60).zero_pad(2)}" }
