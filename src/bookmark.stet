@@ -4,7 +4,7 @@
 import crc
 import io
 import json { Json }
-import ./course { Course, FileName }
+import ./course { Course, FileName, Seconds }
 import ./shelf { Shelf }
 
 // It has a name and not a position, so that it outlasts edits to the list.
@@ -18,6 +18,28 @@ pub type Saved = absent | damaged | intact(Bookmark)
 // The unstudied lessons, as a course of their own. A file that isn't one of its files is behind the
 // learner. `at` is the learner's time in its first lesson, or none if there's no bookmark.
 pub data Remainder { course: Course, at: u32? = none }
+
+pub type Mistake = no_such_lesson(Text) | no_such_time(Text, length: Seconds)
+
+// `time` is as the learner typed it: minutes and seconds, such as 7:05, or "end".
+pub fn Bookmark.new(course: Course, name: Str, time: Str) -> Bookmark {
+  lesson =
+    course.lessons.first_where(listed => listed.file == name) else fail Mistake.no_such_lesson(name)
+  seconds = if time == "end" { u32(lesson.seconds) } else { parse_time(time) }
+  if seconds is some(within) and within <= lesson.seconds {
+    return Bookmark { lesson: lesson.file, seconds: within }
+  }
+
+  fail Mistake.no_such_time(time, lesson.seconds)
+}
+
+fn parse_time(time: Str) -> u32? {
+  (before, some(after)) = time.cut(':') else return none
+  minutes = try u32.of(try before.parse_digits(10))
+  seconds = try after.parse_digits(10)
+  if after.size != 2 or seconds >= 60 { return none }
+  u32.of(60 * Int(minutes) + seconds)
+}
 
 // Returns none if the bookmark's lesson isn't in the list.
 pub fn Bookmark.remainder(self, course: Course) -> Remainder? {
@@ -47,6 +69,14 @@ pub fn Saved.remainder(self, course: Course) -> Remainder {
 
 // It takes no lock, since a fetch holds the folder's. Of two saves at once, the later one wins.
 pub fn Bookmark.save(self, shelf: Shelf) {
+  // It changes no other file, and success means that the bookmark is on disk.
+  claim never uses files except [io.make_folders, io.save]
+  claim before io.save(path, _, _) { path == shelf.bookmark() }
+  claim if succeeds {
+    (any io.make_folders(folder, durable) returned _ { folder == shelf.folder and durable })
+      and any io.save(_, line, durable) returned _ { line == @encode().bytes and durable }
+  }
+
   io.make_folders(shelf.folder)
   io.save(shelf.bookmark(), @encode())
 }

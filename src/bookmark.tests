@@ -32,6 +32,27 @@ test "a bookmark has no place in a list without its lesson" {
   expect Bookmark { lesson: each("w", "B", "d"), seconds: 0 }.remainder(abc) is none
 }
 
+test "every time in a lesson is accepted, and so is end" {
+  for seconds in 0..=6000 {
+    expect Bookmark(abc, "c", "{seconds / 60}:{(seconds % 60).zero_pad(2)}").seconds == seconds
+  }
+
+  expect Bookmark(abc, "b", "end") == Bookmark { lesson: "b", seconds: 600 }
+  expect Bookmark(abc, "b", "007:05").seconds == 425
+  expect parse_time("71582788:15") == 0xffff_ffff
+}
+
+const wrong_times: List<Text> = [
+  "", ":", "7", ":05", "7:", "7:5", "7:005", "7:60", "10:01", "0:07:05", "-0:00", "+7:05", "7:+5",
+  " 7:05", "7:05\n", "7.05", "1_0:00", "٧:05", "End", "71582788:16", "4294967296:00",
+  "99999999999999999999:00",
+]
+
+test "any other time is refused" {
+  time = each(wrong_times)
+  expect Bookmark(abc, "b", time) fails :no_such_time(_, 600)
+}
+
 fn home() -> Shelf { Shelf { folder: "home" } }
 
 const halfway = Bookmark { lesson: "b", seconds: 150 }

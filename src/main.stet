@@ -1,10 +1,11 @@
 // lessons fetch COURSE FOLDER --source PROGRAM
 // lessons status COURSE FOLDER
+// lessons bookmark COURSE FOLDER LESSON TIME
 import cli
 import io
 import json
 import system
-import ./bookmark
+import ./bookmark { Bookmark }
 import ./course { Course }
 import ./fetch
 import ./filling { Filling }
@@ -13,13 +14,13 @@ import ./shelf { Shelf }
 import ./source { CannotRun, Source }
 import ./status
 
-// So the claims on `fetch.run` cover every change to a file.
-claim never uses files except [files.read, fetch.run]
+// So the claims on these two cover every change to a file.
+claim never uses files except [files.read, fetch.run, Bookmark.save]
 
-// Pieces and records are only written by the functions that have claims about them.
+// Pieces, records and bookmarks are only written by the functions that have claims about them.
 claim never uses io.File.write_at except [Filling.store, recovery.copy_pieces]
 claim never uses io.File.add except [Filling.store]
-claim never uses io.save except [filling.renew_record]
+claim never uses io.save except [filling.renew_record, Bookmark.save]
 
 claim never uses filling.renew_record except [
   Filling.resume,
@@ -36,6 +37,8 @@ claim never uses Shelf.finish except [Filling.finish]
 type Command =
   | fetch(course: cli.File, folder: cli.File, FetchOptions)    // fetch whatever is missing
   | status(course: cli.File, folder: cli.File, StatusOptions)  // say how many minutes are ready
+  // keep my place, at a time such as 7:05, or end
+  | bookmark(course: cli.File, folder: cli.File, lesson: cli.AnyText, time: cli.AnyText)
 
 data FetchOptions {
   source: cli.Setting,        // the command that returns byte ranges
@@ -94,6 +97,22 @@ fn run(command: Command) -> u8 {
       Console.print(status.report(listed, left, shelf, options.recheck))
       0
     }
+    :bookmark(list, folder, lesson, time) => {
+      listed = read_course(list.path())
+      shelf = Shelf { folder: folder.path() }
+      placed = Bookmark(listed, lesson.text(), time.text())
+      placed.save(shelf)
+      Console.print(status.total(placed.remainder(listed) else panic("it's listed"), shelf))
+      0
+    }
+  }
+}
+
+fn explain(mistake: bookmark.Mistake) -> Text {
+  match mistake {
+    :no_such_lesson(name) => "\"{name}\" isn't a lesson in the list"
+    :no_such_time(time, length) =>
+      "\"{time}\" isn't a time from 0:00 to {status.clock_time(length)}, or end"
   }
 }
 
@@ -106,6 +125,7 @@ fn main() -> u8 {
   run(command) catch e {
     match e {
       BadCourse(bad) => complain(bad_input, bad.reason)
+      bookmark.Mistake(mistake) => complain(bad_input, explain(mistake))
       CannotRun(cannot) => complain(bad_input, "can't run the source: {cannot.reason}")
       shelf.Busy(_) => complain(folder_trouble, "another fetch is using the folder")
       io.Error(error) => complain(folder_trouble, "{error}")

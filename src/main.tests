@@ -2,8 +2,8 @@
 import sim
 import tasks
 import server/scenarios {
-  CommandResult, main_host, power_loss, read_file_bytes, remove_file, run_command, start_command,
-  wait, write_file,
+  CommandResult, check_all_or_nothing, check_concurrent, main_host, power_loss, read_file_bytes,
+  remove_file, run_command, start_command, wait, write_file,
 }
 import ./record
 import ./publisher { FakePublisher, Publisher }
@@ -754,5 +754,81 @@ test "whenever another program writes in a partial file, the finished lesson is 
     expect fetched.exit_code == 0 or fetched.stderr.contains("home/partial/one")
     expect run_fetch().exit_code == 0
     expect_whole_course()
+  })
+}
+
+fn bookmark_at(place: Str) -> CommandResult { run_command("bookmark course home {place}") }
+
+test "a bookmark needs no folder or signal, and moves either way" with scenarios {
+  with_tool(() => {
+    expect bookmark_at("two 1:00") == CommandResult { stdout: "0 minutes ready\n" }
+    expect status().stdout == """
+      sheet: studied
+      one: studied
+      two: not started; at 1:00; 0:00 of 4:00 ready
+      0 minutes ready
+
+      """
+
+    expect bookmark_at("one 0:00").exit_code == 0
+    expect run_fetch().exit_code == 0
+    _ = take_requests()
+    for (place, minutes) in [("two end", 0), ("one end", 5), ("one 0:01", 14), ("one 0:00", 15)] {
+      total = "{minutes} minutes ready\n"
+      expect bookmark_at(place) == CommandResult { stdout: total }
+      expect status().stdout.ends_with("\n{total}")
+    }
+
+    expect take_requests() == ""
+    expect_whole_course()
+  })
+}
+
+test "a wrong lesson or time is named, and nothing is made or changed" with scenarios {
+  with_tool(() => {
+    var changes = 0
+    main_host().edit_disk(disk => { changes = disk.changes_tried })
+    (place, message) = each(
+      ("one 10:01", `"10:01" isn't a time from 0:00 to 10:00, or end`),
+      ("two -:30", `"-:30" isn't a time from 0:00 to 5:00, or end`),
+      ("sheet 0:00", `"sheet" isn't a lesson in the list`),
+      ("One end", `"One" isn't a lesson in the list`),
+    )
+
+    expect bookmark_at(place) == CommandResult { exit_code: 2, stderr: "lessons: {message}\n" }
+    main_host().edit_disk(disk => { expect disk.changes_tried == changes })
+  })
+}
+
+test "a bookmark stays with its lesson when the list is edited" with scenarios {
+  with_tool(() => {
+    expect bookmark_at("two 2:00").exit_code == 0
+    (seconds, lines) = each(
+      (121, "two: not started; at 2:00; 0:00 of 0:01 ready\none: not started; 0:00"),
+      (100, "two: studied\none: not started; at 0:00; 0:00"),
+    )
+
+    two = `{"file": "two", "seconds": ` + "{seconds}}"
+    write_file("course", `{"lessons": [` + two + `, {"file": "one", "seconds": 60}]}`)
+    expect status() == CommandResult { stdout: "{lines} of 1:00 ready\n0 minutes ready\n" }
+  })
+}
+
+test "whatever fails, I have the old bookmark or the new, and one that was set lasts"
+    with scenarios {
+  set_time_limit(120s)
+  with_tool(() => {
+    if each(false, true) { expect bookmark_at("one 7:05").exit_code == 0 }
+    check_all_or_nothing("bookmark course home two 1:00", reads: ["status course home"])
+  })
+}
+
+test "of two bookmarks that are set at once, one is kept whole" with scenarios {
+  set_time_limit(120s)
+  with_tool(() => {
+    if each(false, true) { expect run_fetch().exit_code == 0 }
+    check_concurrent("bookmark course home one 7:05", "bookmark course home two end", reads: [
+      "status course home",
+    ])
   })
 }

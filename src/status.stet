@@ -57,6 +57,11 @@ pub fn report(course: Course, left: Remainder, shelf: Shelf, rereads: Bool) -> T
   lines + total_line(stock.ready_minutes(left))
 }
 
+// The line that the report ends with.
+pub fn total(left: Remainder, shelf: Shelf) -> Text {
+  report(left.course, left, shelf, false).lines().last() else panic("a report has a total")
+}
+
 pub fn total_line(minutes: Int) -> Text { "{minutes.with_noun("minute", "minutes")} ready" }
 
 fn describe(stored: Inventory) -> Text {
@@ -70,4 +75,4 @@ fn ready_time(ready: Int, length: Int) -> Text {
   "{clock_time(ready)} of {clock_time(length)} ready"
 }
 
-fn clock_time(seconds: Int) -> Text { "{seconds / 60}:{(seconds % 60).zero_pad(2)}" }
+pub fn clock_time(seconds: Int) -> Text { "{seconds / 60}:{(seconds % 60).zero_pad(2)}" }
