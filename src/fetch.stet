@@ -28,6 +28,7 @@ const max_restarts = 3
 
 type Fetcher {
   job: Job,
+  left: Remainder,
   stock: Stock = Stock {},
   fillings: Map<Text, Filling> = Map(),
   agenda: Agenda = Agenda(),
@@ -45,7 +46,7 @@ type Fetcher {
 
   claim every name, stored in @stock.files { stored.is_complete() or @fillings.has(name) }
 
-// Returns whether the whole course is there.
+// Returns whether all is there that isn't behind the learner.
 pub fn run(take job: Job) -> Bool {
   // Only working files are ever written, replaced or deleted. A finished one can only be moved, by
   // `rename_new`, which never replaces a file.
@@ -79,8 +80,9 @@ pub fn run(take job: Job) -> Bool {
   ]
 
   _lock = job.shelf.take_over()
-  names = job.course.files()
-  var fetcher = Fetcher { job, refusals: Refusals(names) }
+  left = bookmark.read(job.shelf).remainder(job.course)
+  names = left.course.files()
+  var fetcher = Fetcher { job, left, refusals: Refusals(names) }
   for position, name in names {
     invariant every later in position..names.size { not fetcher.stock.files.has(names[later]) }
 
@@ -112,7 +114,9 @@ fn Fetcher.take_stock(edit self, name: FileName) {
   if @stock.is_complete(name) { @agenda.add_check(name) }
 }
 
-fn Fetcher.wanted(self) -> FileName? { @refusals.next_file(@stock, @job.course.lessons, @given_up) }
+fn Fetcher.wanted(self) -> FileName? {
+  @refusals.next_file(@stock, @left.course.lessons, @given_up)
+}
 
 fn Fetcher.fetch_all(edit self) -> Bool {
   // Each piece that's asked for is of the file that's wanted just then.
@@ -120,13 +124,13 @@ fn Fetcher.fetch_all(edit self) -> Bool {
     if step is :piece(name) { fetcher.wanted() == name }
   }
 
-  claim if succeeds and result { @stock.has_all(@job.course.lessons) }
+  claim if succeeds and result { @stock.has_all(@left.course.lessons) }
 
   loop {
     asked_at = Clock.monotonic()
     @refusals.note_time(asked_at)
     step = @agenda.next(@wanted()) else {
-      if @stock.next_file(@job.course.lessons, @given_up) is none { return @given_up.is_empty() }
+      if @stock.next_file(@left.course.lessons, @given_up) is none { return @given_up.is_empty() }
       if not pause() { return false }  // Only passed-over files are left.
       continue
     }
@@ -324,10 +328,10 @@ fn Fetcher.give_up(edit self, name: Str, reason: LogLine) {
 
 fn Fetcher.report_minutes(edit self) {
   claim before Console.print(line) {
-    line == status.total_line((old @stock).ready_minutes(Remainder { course: old @job.course }))
+    line == status.total_line((old @stock).ready_minutes(old @left))
   }
 
-  minutes = @stock.ready_minutes(Remainder { course: @job.course })
+  minutes = @stock.ready_minutes(@left)
   if @reported_minutes != minutes { Console.print(status.total_line(minutes)) }
   @reported_minutes = minutes
 }

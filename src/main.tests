@@ -832,3 +832,124 @@ test "of two bookmarks that are set at once, one is kept whole" with scenarios {
     ])
   })
 }
+
+test "a fetch goes from my bookmark, whatever is behind me or becomes of the list" with scenarios {
+  with_tool(() => {
+    write_file(
+      "course",
+      `
+        {"lessons": [
+          {"file": "a", "seconds": 300, "worksheets": ["u", "w"]},
+          {"file": "b", "seconds": 600},
+          {"file": "c", "seconds": 240, "worksheets": ["w"]}
+        ]}
+        `,
+    )
+    for (name, size) in [("b", 16_384), ("w", 4), ("c", 4)] { Publisher.publish(name, Size(size)) }
+    expect bookmark_at("b 2:30") == CommandResult { stdout: "0 minutes ready\n" }
+    Publisher.lose_signal_after(2)
+    first = run_fetch()
+    expect first.exit_code == 1 and first.stdout == "0 minutes ready\n2 minutes ready\n"
+
+    refused = bookmark_at("b 10:01")
+    expect refused.exit_code == 2 and refused.stdout == "" and refused.stderr.contains("10:01")
+    expect status() == CommandResult {
+      stdout: """
+        u: studied
+        w: not started
+        a: studied
+        partial/b: bytes 0-8191 of 16384; at 2:30; 2:30 of 7:30 ready
+        c: not started; 0:00 of 4:00 ready
+        2 minutes ready
+
+        """,
+    }
+
+    Publisher.regain_signal()
+    expect run_fetch() == CommandResult { stdout: totals([2, 5, 7, 11]) }
+    expect take_requests() == "b 0, b 1, b 2, b 2, b 3, w 0, c 0"
+
+    write_file("home/finished/b", "my notes\n")
+    expect bookmark_at("b end") == CommandResult { stdout: "4 minutes ready\n" }
+    expect run_fetch("--recheck") == CommandResult { stdout: "4 minutes ready\n" }
+    expect take_requests() == "w?, c?"
+    expect read_file_bytes("home/finished/b") == "my notes\n".bytes
+
+    write_file(
+      "course",
+      `
+        {"lessons": [
+          {"file": "c", "seconds": 240, "worksheets": ["w"]},
+          {"file": "a", "seconds": 300, "worksheets": ["u", "w"]}
+        ]}
+        `,
+    )
+    expect status() == CommandResult {
+      stdout: """
+        finished/w: complete
+        finished/c: complete; 4:00 of 4:00 ready
+        u: not started
+        a: not started; 0:00 of 5:00 ready
+        4 minutes ready
+
+        """,
+      stderr: "\"b\": not a lesson in the list, so the bookmark there is ignored\n",
+    }
+  })
+}
+
+fn totals(minutes: [Int]) -> Text {
+  minutes.map(count => "{count.with_noun("minute", "minutes")} ready\n").join("")
+}
+
+test "what I do to studied files costs nothing, and they keep their intact pieces" with scenarios {
+  with_tool(() => {
+    expect run_fetch().exit_code == 0
+    expect bookmark_at("one end").stdout == totals([5])
+    remove_file("home/finished/sheet")
+    var noted = Publisher.current("one")
+    noted[5000] = 0
+    write_file("home/finished/one", noted)
+    _ = take_requests()
+    expect run_fetch(each("", "--recheck")) == CommandResult { stdout: totals([5]) }
+    expect take_requests() == "two?" and read_file_bytes("home/finished/one") == noted
+
+    expect bookmark_at("one 0:00").stdout == totals([0])
+    expect run_fetch().exit_code == 0
+    expect take_requests() == "sheet 0, two?, one 1"
+    expect read_file_bytes("home/set-aside/1/one") == noted
+    expect_whole_course()
+  })
+}
+
+test "a file that's behind me is no probe, and at the course's end nothing is asked for"
+    with scenarios {
+  with_tool(() => {
+    list_abc()
+    Publisher.lose_signal_after(0)
+    (place, exit_code, requests) =
+      each(("b 0:00", 1, "b 0, c?, b 0, c?, b 0"), ("b end", 1, "c 0, c 0, c 0"), ("c end", 0, ""))
+    expect bookmark_at(place).exit_code == 0
+    expect run_command(patient_fetch(3s)).exit_code == exit_code
+    expect take_requests() == requests
+  })
+}
+
+test "a bookmark that can't be used gets one warning, and is left alone" with scenarios {
+  with_tool(() => {
+    list_abc()
+    expect bookmark_at("b 1:00").exit_code == 0
+    write_file("course", course_list)
+    if each(false, true) { write_file("home/bookmark", "my notes") }
+    saved = read_file_bytes("home/bookmark")
+
+    fetched = run_fetch()
+    expect fetched.exit_code == 0 and fetched.stdout == totals([0, 3, 6, 10, 14, 15])
+    for warnings in [fetched.stderr, status().stderr] {
+      expect warnings.lines().size == 1 and warnings.contains("bookmark")
+    }
+
+    expect read_file_bytes("home/bookmark") == saved
+    expect_whole_course()
+  })
+}

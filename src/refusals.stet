@@ -14,7 +14,7 @@ const max_interval = 64
 pub data Retry { interval: Int, pieces_left: Int }
   where 1 <= interval <= max_interval and 0 <= pieces_left <= interval
 
-// - `files`: all of the course's, in order.
+// - `files`: all that aren't behind the learner, in order.
 // - `turn`: the position of the next one to probe.
 // - `suspect`: a file whose piece has just had no answer, though the probe had one.
 // - `this_round`: the passed-over files that were asked for since the last piece or pause.
