@@ -16,6 +16,16 @@ pub fn Agenda.new() -> Agenda { Agenda {} }
 
 pub fn Agenda.add_check(edit self, name: FileName) { @unchecked.push_back(name) }
 
+// Drops the checks of any other files, and puts those that haven't been tried in this order.
+pub fn Agenda.keep_to(edit self, files: [FileName]) {
+  unchecked = Set.of(@unchecked.map(name => name))
+  @unchecked = Deque.of(files.filter(name => unchecked.has(name)))
+  kept = Set.of(files)
+  @postponed.retain(name => kept.has(name))
+}
+
+pub fn Agenda.is_empty(self) -> Bool { @unchecked.is_empty() and @postponed.is_empty() }
+
 // `wanted` is the file that study is waiting for. Returns none when there's nothing left to do.
 pub fn Agenda.next(edit self, wanted: FileName?) -> Step? {
   claim if result is some(:piece(name)) { wanted == name }
@@ -43,6 +53,15 @@ pub fn Step.file(self) -> FileName {
   match self {
     :piece(name) | :check(name) => name
   }
+}
+
+test "after a move, only the files that are kept are checked, in their new order" {
+  var agenda = Agenda(), checked = List<FileName>()
+  for name in ["c", "x", "a"] { agenda.add_check(name) }
+  for name in ["y", "b"] { agenda.note_silence(:check(name)) }
+  agenda.keep_to(["a", "b", "c", "d"])
+  while agenda.next(none) is some(step) { checked.push(step.file()) }
+  expect checked == ["a", "c", "b"] and agenda.is_empty()
 }
 
 test "checks take turns with pieces, and one that fails comes last" {

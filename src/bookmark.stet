@@ -19,6 +19,13 @@ pub type Saved = absent | damaged | intact(Bookmark)
 // learner. `at` is the learner's time in its first lesson, or none if there's no bookmark.
 pub data Remainder { course: Course, at: u32? = none }
 
+// Whether the file isn't behind the learner.
+pub fn Remainder.needs(self, file: Str) -> Bool {
+  @course.lessons.any(
+    lesson => lesson.file == file or lesson.worksheets.any(sheet => sheet == file)
+  )
+}
+
 pub type Mistake = no_such_lesson(Text) | no_such_time(Text, length: Seconds)
 
 // `time` is as the learner typed it: minutes and seconds, such as 7:05, or "end".

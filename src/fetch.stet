@@ -3,7 +3,7 @@ import exec
 import io
 import tasks
 import ./agenda { Agenda, Step }
-import ./bookmark { Remainder }
+import ./bookmark { Remainder, Saved }
 import ./course { Course, FileName }
 import ./filling { Filling }
 import ./inventory { Edition, Inventory, Layout, PieceSize, Range }
@@ -26,8 +26,10 @@ pub data Job {
 // A source that named a new revision in every answer would otherwise keep one file going forever.
 const max_restarts = 3
 
+// `followed` is the bookmark that `left` was worked out from. It's none until the first is read.
 type Fetcher {
   job: Job,
+  followed: Saved? = none,
   left: Remainder,
   stock: Stock = Stock {},
   fillings: Map<Text, Filling> = Map(),
@@ -80,17 +82,43 @@ pub fn run(take job: Job) -> Bool {
   ]
 
   _lock = job.shelf.take_over()
-  left = bookmark.read(job.shelf).remainder(job.course)
-  names = left.course.files()
-  var fetcher = Fetcher { job, left, refusals: Refusals(names) }
-  for position, name in names {
-    invariant every later in position..names.size { not fetcher.stock.files.has(names[later]) }
+  left = Remainder { course: job.course }
+  var fetcher = Fetcher { job, left, refusals: Refusals([]) }
+  fetcher.fetch_all()
+}
 
-    fetcher.take_stock(name)
+// Reads the bookmark. If it's new, as it is at the start, this looks over the files that it calls
+// for. That can take minutes, so it's read again after each.
+fn Fetcher.follow_bookmark(edit self) {
+  var saved = bookmark.read(@job.shelf)
+  while @followed != saved {
+    @move_to(saved)
+    needed = @left.course.files()
+    for name in needed {
+      if @stock.files.has(name) { continue }
+      @take_stock(name)
+      saved = bookmark.read(@job.shelf)
+      if @followed != saved { break }
+    }
+
+    @agenda.keep_to(needed.filter(name => @stock.is_complete(name)))
   }
 
-  fetcher.report_minutes()
-  fetcher.fetch_all()
+  @report_minutes()
+}
+
+// Forgets all about the files that are behind the learner, who is free to change them.
+fn Fetcher.move_to(edit self, saved: Saved) {
+  @followed = saved
+  @left = saved.remainder(@job.course)
+  files = @left.course.files()
+  needed = Set.of(files)
+  @fillings.retain((name, _) => needed.has(name))
+  @stock.files.retain((name, _) => needed.has(name))
+  @restarts.retain((name, _) => needed.has(name))
+  @given_up.retain(name => needed.has(name))
+  @reported_refusals.retain(name => needed.has(name))
+  @refusals.keep_to(files)
 }
 
 fn Fetcher.take_stock(edit self, name: FileName) {
@@ -127,6 +155,7 @@ fn Fetcher.fetch_all(edit self) -> Bool {
   claim if succeeds and result { @stock.has_all(@left.course.lessons) }
 
   loop {
+    @follow_bookmark()
     asked_at = Clock.monotonic()
     @refusals.note_time(asked_at)
     step = @agenda.next(@wanted()) else {
@@ -137,7 +166,8 @@ fn Fetcher.fetch_all(edit self) -> Bool {
 
     failure = @attempt(step)
     if failure is some(:no_answer(reason)) {
-      if not @handle_silence(step, reason, asked_at) { return false }
+      @follow_bookmark()  // A probe is a request too.
+      if not @handle_silence(step, reason, asked_at) { return @stop() }
       continue
     }
 
@@ -149,8 +179,18 @@ fn Fetcher.fetch_all(edit self) -> Bool {
     }
 
     if failure is some(:no_such_file) { @give_up(step.file(), "the source doesn't have it") }
-    @report_minutes()
   }
+}
+
+// Returns whether nothing was left to do, since the bookmark has just moved past it.
+fn Fetcher.stop(edit self) -> Bool {
+  @follow_bookmark()
+  if @agenda.is_empty() and @stock.next_file(@left.course.lessons, @given_up) is none {
+    return @given_up.is_empty()
+  }
+
+  Log.line("stopping for now; the next fetch goes on from here")
+  false
 }
 
 // Tells a refusal from a tunnel, and pauses only for a tunnel. Returns false if it's time to stop.
@@ -174,7 +214,8 @@ fn Fetcher.handle_silence(edit self, step: Step, reason: Str, asked_at: Monotoni
     @refusals.passed_over.get(name)?.pieces_left != 0
   }
 
-  @agenda.note_silence(step)
+  is_needed = @left.needs(step.file())
+  if is_needed { @agenda.note_silence(step) }
   is_known_refusal = step is :piece(_) and @refusals.passed_over.has(step.file())
   if @silent_since is none and not is_known_refusal {
     Log.line("{step.file()}: no answer from the source: {reason}")
@@ -183,6 +224,7 @@ fn Fetcher.handle_silence(edit self, step: Step, reason: Str, asked_at: Monotoni
   since = @silent_since else asked_at
   @silent_since = since
   if not @has_patience(since) { return false }
+  if not is_needed { return true }
 
   :piece(name) = step else return pause()
   if @refusals.note_silence(name, Clock.monotonic()) {
@@ -204,9 +246,7 @@ fn Fetcher.handle_silence(edit self, step: Step, reason: Str, asked_at: Monotoni
 
 // The monotonic clock stops while the laptop sleeps, so that doesn't count.
 fn Fetcher.has_patience(self, since: MonotonicTime) -> Bool {
-  if Clock.monotonic() - since < @job.patience { return true }
-  Log.line("stopping for now; the next fetch goes on from here")
-  false
+  Clock.monotonic() - since < @job.patience
 }
 
 // The pause doesn't grow, since the stretch between two tunnels may be short.

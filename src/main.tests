@@ -2,8 +2,8 @@
 import sim
 import tasks
 import server/scenarios {
-  CommandResult, check_all_or_nothing, check_concurrent, main_host, power_loss, read_file_bytes,
-  remove_file, run_command, start_command, wait, write_file,
+  CommandResult, HostProcess, check_all_or_nothing, check_concurrent, main_host, power_loss,
+  read_file_bytes, remove_file, run_command, start_command, wait, write_file,
 }
 import ./record
 import ./publisher { FakePublisher, Publisher }
@@ -951,5 +951,134 @@ test "a bookmark that can't be used gets one warning, and is left alone" with sc
 
     expect read_file_bytes("home/bookmark") == saved
     expect_whole_course()
+  })
+}
+
+// Starts a fetch whose requests each take ten seconds, and waits until that many have been made.
+fn fetch_until_request(count: Int, patience: Duration = 30m) -> HostProcess {
+  _ = take_requests()
+  Publisher.slow_down(10s)
+  fetching = start_command(patient_fetch(patience))
+  wait(1s)
+  while Publisher.requests.size < count and fetching.exit_code() is none { wait(2s) }
+  fetching
+}
+
+test "a fetch follows my bookmark forward and back, and prints each new total" with scenarios {
+  with_tool(() => {
+    list_abc(a: 2, b: 2, c: 2)
+    fetching = fetch_until_request(1)
+    expect bookmark_at("c 1:00").stdout == totals([0])
+    wait(20s)
+    expect take_requests() == "a 0, c 0, c 1"
+    expect bookmark_at("a 0:00").stdout == totals([0])
+    expect fetching.wait_for_exit(1m) == 0
+    expect take_requests() == "a 1, b 0, b 1"
+    expect fetching.stdout() == totals([0, 1, 0, 1, 2, 7]) and fetching.stderr() == ""
+  })
+}
+
+test "even in a tunnel, no request follows about a file that's behind me" with scenarios {
+  with_tool(() => {
+    list_abc()
+    Publisher.lose_signal_after(1)
+    fetching = fetch_until_request(each(2..=5))
+    expect bookmark_at("b end").exit_code == 0
+    _ = take_requests()
+    wait(1m)
+    expect Set.of(Publisher.take_requests()).keys() == ["c 0"]
+    expect fetching.stdout() == totals([0, 1, 0])
+
+    expect bookmark_at("a 0:00").exit_code == 0
+    wait(15s)
+    expect fetching.stdout() == totals([0, 1, 0, 1])
+    Publisher.regain_signal()
+    expect fetching.wait_for_exit(2m) == 0
+    expect Publisher.take_pieces() == ["a 0", "b 0", "c 0"]
+  })
+}
+
+test "a file that's missing, refused or unchecked doesn't fail a fetch once it's behind me"
+    with scenarios {
+  with_tool(() => {
+    list_abc()
+    if each(false, true) { expect run_fetch().exit_code == 0 }
+    Publisher.withdraw("a")
+    Publisher.stop_answering_about("b")
+    fetching = fetch_until_request(each(2..=7))
+    expect bookmark_at("b end").exit_code == 0
+    _ = take_requests()
+    expect fetching.wait_for_exit(30s) == 0
+    expect Publisher.take_requests().all(request => request.starts_with("c"))
+    expect fetching.stdout().ends_with(totals([4]))
+  })
+}
+
+test "a fetch that's out of patience succeeds if I've just moved past all that it lacks"
+    with scenarios {
+  with_tool(() => {
+    list_abc()
+    Publisher.lose_signal_after(0)
+    (requests, patience) = each((1, 0s), (2, 15s))
+    fetching = fetch_until_request(requests, patience)
+    (place, exit_code) = each(("c end", 0), ("b end", 1))
+    expect bookmark_at(place).exit_code == 0
+    expect fetching.wait_for_exit(10s) == exit_code
+    expect fetching.stderr().contains("stopping for now") == (exit_code == 1)
+    expect Publisher.requests.size == requests
+  })
+}
+
+test "files that are needed again are mended, and checked for revisions in order" with scenarios {
+  with_tool(() => {
+    list_abc(a: 2)
+    expect run_fetch().exit_code == 0
+    expect bookmark_at("a end").exit_code == 0
+    write_file("home/finished/a", Publisher.current("a")[..4096])
+    expect bookmark_at("c 0:00").exit_code == 0
+    Publisher.publish("b", 100)
+    Publisher.plan_tunnel(0, 1)
+
+    fetching = fetch_until_request(1)
+    expect bookmark_at("a 0:00").exit_code == 0
+    expect fetching.wait_for_exit(1m) == 0
+    expect take_requests() == "c?, a 1, b?, b 0, c?"
+    expect fetching.stdout() == totals([4, 0, 7, 1, 7])
+    for name in ["a", "b"] {
+      expect read_file_bytes("home/finished/{name}") == Publisher.current(name)
+    }
+  })
+}
+
+test "a file that was passed over or left for another time starts afresh when I move back"
+    with scenarios {
+  with_tool(() => {
+    list_abc(c: 9)
+    Publisher.withdraw("a")
+    Publisher.stop_answering_about("b")
+    fetching = fetch_until_request(7)
+    expect take_requests() == "a 0, b 0, a?, b 0, c 0, b 0, c 1"
+    expect bookmark_at("c 0:00").exit_code == 0
+    wait(30s)
+    expect take_requests() == "c 2, c 3, c 4"
+
+    Publisher.publish("a", 100)
+    Publisher.answer_again_about("b")
+    expect bookmark_at("a 0:00").exit_code == 0
+    expect fetching.wait_for_exit(2m) == 0
+    expect take_requests() == "a 0, b 0, c 5, c 6, c 7, c 8"
+  })
+}
+
+test "a bookmark that's damaged during a fetch gets one warning, and counts as none"
+    with scenarios {
+  with_tool(() => {
+    list_abc()
+    expect bookmark_at("b 0:00").exit_code == 0
+    fetching = fetch_until_request(1)
+    write_file("home/bookmark", "")
+    expect fetching.wait_for_exit(1m) == 0
+    expect take_requests() == "b 0, a 0, c 0"
+    expect fetching.stderr() == "the bookmark is damaged, so it's ignored\n"
   })
 }

@@ -1,11 +1,15 @@
 // A fake source command, and the course that it serves.
 import io
 import system
+import tasks
 import ./samples { contents, piece_size }
 
 pub port Publisher {
   // The source's exit code and output.
   respond(name: Str, start: Int, length: Int) -> (u8, List<u8>)
+
+  // How long a response is on its way.
+  delay() -> Duration
 }
 
 // Plays the source command.
@@ -13,6 +17,7 @@ pub fn answer() -> u8 {
   [name, start, length] = Env.args() else panic("the source takes three arguments")
   (some(from), some(count)) = (start.to_int(), length.to_int()) else panic("not a range")
   (exit_code, output) = Publisher.respond(name, from, count)
+  if Publisher.delay() > 0s { _ = tasks.sleep(Publisher.delay()) }
   io.write_stdout(output) catch _ { return 1 }
   exit_code
 }
@@ -27,6 +32,7 @@ pub shared type FakePublisher {
   pub answers_left: Int? = none,
   pub coming_revisions: List<ComingRevision> = [],
   pub fixed_revision: Int? = none,
+  pub request_time: Duration = 0s,
 }
 
 pub data ComingRevision { answers_left: Int, name: Text, size: Size }
@@ -56,6 +62,8 @@ pub fn FakePublisher.stop_answering_about(edit self, name: Str) { @unreachable.a
 
 pub fn FakePublisher.answer_again_about(edit self, name: Str) { _ = @unreachable.swap_remove(name) }
 
+pub fn FakePublisher.slow_down(edit self, request_time: Duration) { @request_time = request_time }
+
 pub fn FakePublisher.regain_signal(edit self) { @answers_left = none }
 
 pub fn FakePublisher.current(self, name: Str) -> List<u8> {
@@ -69,6 +77,8 @@ pub fn FakePublisher.take_pieces(edit self) -> List<Text> { replace(edit @pieces
 pub fn FakePublisher.take_requests(edit self) -> List<Text> { replace(edit @requests, []) }
 
 pub FakePublisher is Publisher {
+  fn delay(self) -> Duration { @request_time }
+
   fn respond(edit self, name: Str, start: Int, length: Int) -> (u8, List<u8>) {
     @requests.push(if length == 0 { "{name}?" } else { "{name} {start / piece_size}" })
     if @unreachable.has(name) or @lost_requests.has(@requests.size - 1) { return (7, []) }

@@ -30,6 +30,17 @@ pub type Refusals {
 
 pub fn Refusals.new(take files: List<FileName>) -> Refusals { Refusals { files } }
 
+// Goes on with just these files, when the bookmark has moved.
+pub fn Refusals.keep_to(edit self, take files: List<FileName>) {
+  if files == @files { return }
+
+  kept = Set.of(files)
+  @passed_over.retain((name, _) => kept.has(name))
+  if @suspect is some(name) and not kept.has(name) { @suspect = none }
+  @files = files
+  @turn = 0
+}
+
 // The file to fetch from next: a passed-over one that's due, or else the first of the others.
 pub fn Refusals.next_file(self, stock: Stock, lessons: [Lesson], given_up: Set<Text>) -> FileName? {
   claim if result is some(file) { stock.wants(file, given_up) }
