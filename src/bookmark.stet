@@ -4,6 +4,7 @@
 import crc
 import io
 import json { Json }
+import system { FileTime }
 import ./course { Course, FileName, Seconds }
 import ./shelf { Shelf }
 
@@ -12,8 +13,8 @@ pub data Bookmark { lesson: FileName, seconds: u32 }
 
 Bookmark is Json { is_saved = true }
 
-// What a folder holds.
-pub type Saved = absent | damaged | intact(Bookmark)
+// What a folder holds. `set_at` tells a bookmark that was moved and put back from one that wasn't.
+pub type Saved = absent | damaged | intact(Bookmark, set_at: FileTime)
 
 // The unstudied lessons, as a course of their own. A file that isn't one of its files is behind the
 // learner. `at` is the learner's time in its first lesson, or none if there's no bookmark.
@@ -65,7 +66,7 @@ pub fn Saved.remainder(self, course: Course) -> Remainder {
   match self {
     :absent => {}
     :damaged => Log.line("the bookmark is damaged, so it's ignored")
-    :intact(bookmark) => {
+    :intact(bookmark, _) => {
       if bookmark.remainder(course) is some(left) { return left }
       Log.line("{bookmark.lesson}: not a lesson in the list, so the bookmark there is ignored")
     }
@@ -95,8 +96,8 @@ const max_saved_bytes = 4096  // The longest name takes far less.
 pub fn read(shelf: Shelf) -> Saved {
   stat = io.stat_no_follow(shelf.bookmark()) else return :absent
   if stat.kind is not :file or stat.size > max_saved_bytes { return :damaged }
-  line = io.read(shelf.bookmark()) catch io.Error { reason: :missing, .. } { return :absent }
-  :intact(decode(line) else return :damaged)
+  file = io.open(shelf.bookmark()) catch io.Error { reason: :missing, .. } { return :absent }
+  :intact(decode(file.read_all()) else return :damaged, file.stat().modified)
 }
 
 fn Bookmark.encode(self) -> Text { checked_line(json.encode(self)) }

@@ -63,7 +63,7 @@ test "a bookmark is read back as it was saved, even after a power cut" {
   bookmark = Bookmark { lesson: name, seconds: each(0, 0xffff_ffff) }
   bookmark.save(home())
   Disk.restart(each(0..4))
-  expect read(home()) == :intact(bookmark)
+  expect read(home()) is :intact(found, _) and found == bookmark
 }
 
 // The checksum is zlib's.

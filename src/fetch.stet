@@ -26,7 +26,8 @@ pub data Job {
 // A source that named a new revision in every answer would otherwise keep one file going forever.
 const max_restarts = 3
 
-// `followed` is the bookmark that `left` was worked out from. It's none until the first is read.
+// `followed` is the bookmark that `left` was worked out from. It's none while one is yet to be
+// followed.
 type Fetcher {
   job: Job,
   followed: Saved? = none,
@@ -96,7 +97,7 @@ fn Fetcher.follow_bookmark(edit self) {
     needed = @left.course.files()
     for name in needed {
       if @stock.files.has(name) { continue }
-      @take_stock(name)
+      @take_stock(name) catch io.Error(error) { @forgive(name, error) }
       saved = bookmark.read(@job.shelf)
       if @followed != saved { break }
     }
@@ -119,6 +120,28 @@ fn Fetcher.move_to(edit self, saved: Saved) {
   @given_up.retain(name => needed.has(name))
   @reported_refusals.retain(name => needed.has(name))
   @refusals.keep_to(files)
+
+  // The bookmark may have been further on since it was last read, and these deleted meanwhile.
+  for name in @stock.files.keys() {
+    path = if @fillings.has(name) { @job.shelf.partial(name) } else { @job.shelf.finished(name) }
+    if not io.exists(path) { @forget(name) }
+  }
+}
+
+// Work on a file has failed. That stops the fetch, unless the learner may have moved past the file
+// and then deleted it or written in it. If it's needed after all, it will be looked over.
+fn Fetcher.forgive(edit self, name: Str, error: io.Error) {
+  if error.reason is not :missing | :changed or @followed == bookmark.read(@job.shelf) {
+    fail error
+  }
+
+  @forget(name)
+  @followed = none
+}
+
+fn Fetcher.forget(edit self, name: Str) {
+  _ = @stock.files.swap_remove(name)
+  _ = @fillings.swap_remove(name)
 }
 
 fn Fetcher.take_stock(edit self, name: FileName) {
@@ -164,7 +187,11 @@ fn Fetcher.fetch_all(edit self) -> Bool {
       continue
     }
 
-    failure = @attempt(step)
+    failure = @attempt(step) catch io.Error(error) {
+      @forgive(step.file(), error)
+      none
+    }
+
     if failure is some(:no_answer(reason)) {
       @follow_bookmark()  // A probe is a request too.
       if not @handle_silence(step, reason, asked_at) { return @stop() }

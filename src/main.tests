@@ -3,7 +3,7 @@ import sim
 import tasks
 import server/scenarios {
   CommandResult, HostProcess, check_all_or_nothing, check_concurrent, main_host, power_loss,
-  read_file_bytes, remove_file, run_command, start_command, wait, write_file,
+  read_file, read_file_bytes, remove_file, run_command, start_command, wait, write_file,
 }
 import ./record
 import ./publisher { FakePublisher, Publisher }
@@ -1080,5 +1080,88 @@ test "a bookmark that's damaged during a fetch gets one warning, and counts as n
     expect fetching.wait_for_exit(1m) == 0
     expect take_requests() == "b 0, a 0, c 0"
     expect fetching.stderr() == "the bookmark is damaged, so it's ignored\n"
+  })
+}
+
+test "a file may be deleted or written in while its piece is on its way, once it's behind me"
+    with scenarios {
+  with_tool(() => {
+    list_abc(a: 3)
+    fetching = fetch_until_request(each(2, 3))
+    expect bookmark_at("a end").exit_code == 0
+    notes: Text? = each(none, "my notes")
+    if notes is some(text) {
+      write_file("home/partial/a", text)
+    } else {
+      remove_file("home/partial/a")
+    }
+
+    _ = take_requests()
+    expect fetching.wait_for_exit(1m) == 0 and fetching.stderr() == ""
+    expect take_requests() == "b 0, c 0" and fetching.stdout().ends_with(totals([0, 2, 6]))
+    expect read_file("home/partial/a") == notes and read_file("home/finished/a") is none
+  })
+}
+
+test "files that I delete are fetched again, though I'm back before the fetch sees me move"
+    with scenarios {
+  with_tool(() => {
+    list_abc(b: 3)
+    expect bookmark_at("a 0:00").exit_code == 0
+    fetching = fetch_until_request(3)
+    expect bookmark_at("b end").exit_code == 0
+    remove_file(each("home/finished/a", "home/partial/b"))
+    expect bookmark_at("a 0:00").exit_code == 0
+    expect fetching.wait_for_exit(1m) == 0
+    for name in ["a", "b", "c"] {
+      expect read_file_bytes("home/finished/{name}") == Publisher.current(name)
+    }
+  })
+}
+
+test "a failing disk stops a fetch, even as the bookmark moves" with scenarios {
+  with_tool(() => {
+    list_abc(a: 3)
+    fetching = fetch_until_request(2)
+    expect bookmark_at("a end").exit_code == 0
+    main_host().edit_disk(disk => { disk.failing_syncs = 1 })
+    expect fetching.wait_for_exit(10s) == 3
+  })
+}
+
+test "at whatever moment I move on and delete what's behind me, the fetch does the rest"
+    with scenarios {
+  set_time_limit(120s)
+  with_tool(() => {
+    Publisher.lose_signal_after(3)
+    expect run_fetch().exit_code == 1
+    Publisher.regain_signal()
+    write_file("home/finished/sheet", "my answers")
+
+    operation = each(1..=500)
+    (fetched, move) = sim.pause_at_file_operation(
+      operation,
+      1m,
+      () => run_fetch("--recheck"),
+      _ => {
+        expect bookmark_at("one end").exit_code == 0
+        for path in ["partial/one", "finished/one", "partial/sheet", "finished/sheet"] {
+          remove_file("home/{path}")
+        }
+
+        _ = take_requests()
+      },
+    )
+
+    if operation == 500 { expect move is none }  // So no operation was left out.
+    expect fetched.exit_code == 0
+    expect read_file_bytes("home/finished/two") == Publisher.current("two")
+
+    // Only a request that it had already decided on can be about another file.
+    if move is not none {
+      for position, request in Publisher.take_requests() {
+        expect position == 0 or request.starts_with("two")
+      }
+    }
   })
 }
