@@ -14,10 +14,18 @@ pub type Agenda {
 
 pub fn Agenda.new() -> Agenda { Agenda {} }
 
+pub spec fn Agenda.has_check(self, name: FileName) -> Bool {
+  @unchecked.has(name) or @postponed.has(name)
+}
+
 pub fn Agenda.add_check(edit self, name: FileName) { @unchecked.push_back(name) }
 
 // Drops the checks of any other files, and puts those that haven't been tried in this order.
 pub fn Agenda.keep_to(edit self, files: [FileName]) {
+  claim every name: FileName {
+    @has_check(name) == ((old self).has_check(name) and files.has(name))
+  }
+
   unchecked = Set.of(@unchecked.map(name => name))
   @unchecked = Deque.of(files.filter(name => unchecked.has(name)))
   kept = Set.of(files)
@@ -29,6 +37,11 @@ pub fn Agenda.is_empty(self) -> Bool { @unchecked.is_empty() and @postponed.is_e
 // `wanted` is the file that study is waiting for. Returns none when there's nothing left to do.
 pub fn Agenda.next(edit self, wanted: FileName?) -> Step? {
   claim if result is some(:piece(name)) { wanted == name }
+  claim if result is some(:check(name)) { (old self).has_check(name) }
+  claim every name: FileName {
+    if @has_check(name) { (old self).has_check(name) }
+  }
+
   claim (result is none)
     == (wanted is none and (old @unchecked).is_empty() and (old @postponed).is_empty())
 

@@ -22,6 +22,8 @@ pub data Remainder { course: Course, at: u32? = none }
 
 // Whether the file isn't behind the learner.
 pub fn Remainder.needs(self, file: Str) -> Bool {
+  claim result == @course.names(file)
+
   @course.lessons.any(
     lesson => lesson.file == file or lesson.worksheets.any(sheet => sheet == file)
   )
@@ -31,6 +33,14 @@ pub type Mistake = no_such_lesson(Text) | no_such_time(Text, length: Seconds)
 
 // `time` is as the learner typed it: minutes and seconds, such as 7:05, or "end".
 pub fn Bookmark.new(course: Course, name: Str, time: Str) -> Bookmark {
+  claim if succeeds {
+    result.lesson == name and any lesson in course.lessons {
+      lesson.file == name
+        and result.seconds <= lesson.seconds
+        and (time != "end" or result.seconds == lesson.seconds)
+    }
+  }
+
   lesson =
     course.lessons.first_where(listed => listed.file == name) else fail Mistake.no_such_lesson(name)
   seconds = if time == "end" { u32(lesson.seconds) } else { parse_time(time) }
@@ -51,6 +61,18 @@ fn parse_time(time: Str) -> u32? {
 
 // Returns none if the bookmark's lesson isn't in the list.
 pub fn Bookmark.remainder(self, course: Course) -> Remainder? {
+  claim (result is none) == every lesson in course.lessons { lesson.file != @lesson }
+  claim if result is some(left) {
+    any position, lesson in course.lessons {
+      lesson.file == @lesson
+        and if @seconds >= lesson.seconds {
+          left.course.lessons == course.lessons[position + 1..] and left.at == 0
+        } else {
+          left.course.lessons == course.lessons[position..] and left.at == @seconds
+        }
+    }
+  }
+
   position = try course.lessons.find_where(lesson => lesson.file == @lesson)
   (first, at) = if @seconds < course.lessons[position].seconds {
     (position, @seconds)
@@ -63,6 +85,12 @@ pub fn Bookmark.remainder(self, course: Course) -> Remainder? {
 
 // With no bookmark that can be used, the whole course is left. It warns of one that can't.
 pub fn Saved.remainder(self, course: Course) -> Remainder {
+  claim if self is :intact(bookmark, _) and bookmark.remainder(course) is some(left) {
+    result == left
+  } else {
+    result.course == course and result.at is none
+  }
+
   match self {
     :absent => {}
     :damaged => Log.line("the bookmark is damaged, so it's ignored")

@@ -72,6 +72,14 @@ fn find_case_clash(names: [FileName]) -> CaseClash? {
   none
 }
 
+// Some lesson is this file, or requires it.
+pub spec fn Course.names(self, file: Str) -> Bool {
+  opaque
+  any lesson in @lessons {
+    lesson.file == file or any sheet in lesson.worksheets { sheet == file }
+  }
+}
+
 // Lists each file once, in the order that study needs them: a lesson's worksheets, and then the
 // lesson.
 pub fn Course.files(self) -> List<FileName> {
@@ -80,8 +88,11 @@ pub fn Course.files(self) -> List<FileName> {
     result.has(lesson.file) and every worksheet in lesson.worksheets { result.has(worksheet) }
   }
 
+  claim every file in result { @names(file) }
+
   var files = Set<FileName>()
   for position, lesson in @lessons {
+    invariant every file in files { @names(file) }
     invariant every earlier in @lessons[..position] {
       files.has(earlier.file) and every worksheet in earlier.worksheets { files.has(worksheet) }
     }

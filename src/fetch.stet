@@ -49,6 +49,11 @@ type Fetcher {
 
   claim every name, stored in @stock.files { stored.is_complete() or @fillings.has(name) }
 
+  // A file that's behind the learner isn't waiting for a check, or for its turn as a probe.
+  claim every name: FileName {
+    if @agenda.has_check(name) or @refusals.files.has(name) { @left.course.names(name) }
+  }
+
 // Returns whether all is there that isn't behind the learner.
 pub fn run(take job: Job) -> Bool {
   // Only working files are ever written, replaced or deleted. A finished one can only be moved, by
@@ -82,6 +87,10 @@ pub fn run(take job: Job) -> Bool {
     exec.run,
   ]
 
+  // Requests and moves are only made where their file is claimed not to be behind the learner.
+  claim never uses Source.ask except [Fetcher.attempt, Fetcher.handle_silence]
+  claim never uses io.rename_new except [Fetcher.attempt, Fetcher.take_stock]
+
   _lock = job.shelf.take_over()
   left = Remainder { course: job.course }
   var fetcher = Fetcher { job, left, refusals: Refusals([]) }
@@ -91,6 +100,18 @@ pub fn run(take job: Job) -> Bool {
 // Reads the bookmark. If it's new, as it is at the start, this looks over the files that it calls
 // for. That can take minutes, so it's read again after each.
 fn Fetcher.follow_bookmark(edit self) {
+  claim identical(@job, old @job)
+  claim if succeeds { last bookmark.read(_) returned saved and @followed == saved }
+
+  // These are its share of the claims on `run`, whose proof is too large without them.
+  spec shelf = old @job.shelf
+  claim before io.open_to_write(path, _, _) { shelf.is_working_file(path) }
+  claim before io.create_new(path, _) { shelf.is_working_file(path) }
+  claim before io.save(path, _, _) { shelf.is_working_file(path) }
+  claim before io.remove(path, _) { shelf.is_working_file(path) }
+  claim before io.rename(from, to, _) { shelf.is_working_file(from) and shelf.is_working_file(to) }
+  claim before io.rename_new(from, to, durable) { durable and shelf.is_onward_move(from, to) }
+
   var saved = bookmark.read(@job.shelf)
   while @followed != saved {
     @move_to(saved)
@@ -110,21 +131,25 @@ fn Fetcher.follow_bookmark(edit self) {
 
 // Forgets all about the files that are behind the learner, who is free to change them.
 fn Fetcher.move_to(edit self, saved: Saved) {
+  claim identical(@job, old @job) and @followed == saved
+  claim any Saved.remainder(given, course) returned left {
+    given == saved and course == @job.course and left == @left
+  }
+
   @followed = saved
   @left = saved.remainder(@job.course)
   files = @left.course.files()
   needed = Set.of(files)
-  @fillings.retain((name, _) => needed.has(name))
-  @stock.files.retain((name, _) => needed.has(name))
   @restarts.retain((name, _) => needed.has(name))
   @given_up.retain(name => needed.has(name))
   @reported_refusals.retain(name => needed.has(name))
+  @agenda.keep_to(files)
   @refusals.keep_to(files)
 
-  // The bookmark may have been further on since it was last read, and these deleted meanwhile.
+  // One that's needed may be gone too, if the bookmark has been further on since it was last read.
   for name in @stock.files.keys() {
     path = if @fillings.has(name) { @job.shelf.partial(name) } else { @job.shelf.finished(name) }
-    if not io.exists(path) { @forget(name) }
+    if not (needed.has(name) and io.exists(path)) { @forget(name) }
   }
 }
 
@@ -140,12 +165,18 @@ fn Fetcher.forgive(edit self, name: Str, error: io.Error) {
 }
 
 fn Fetcher.forget(edit self, name: Str) {
+  claim identical(self, Fetcher { ..old self, stock: @stock, fillings: @fillings })
+
   _ = @stock.files.swap_remove(name)
   _ = @fillings.swap_remove(name)
 }
 
 fn Fetcher.take_stock(edit self, name: FileName) {
-  proved require not @stock.files.has(name)
+  proved require not @stock.files.has(name) and @left.course.names(name)
+  claim before io.rename_new(from, to, durable) {
+    durable and (old @job.shelf).is_move_of(name, from, to)
+  }
+
   claim every other, _ in @stock.files { other == name or (old @stock).files.has(other) }
   claim if @stock.files.get(name) is some(stored) {
     any recovery.recover(shelf, file, rereads) returned some(found) {
@@ -236,8 +267,11 @@ fn Fetcher.handle_silence(edit self, step: Step, reason: Str, asked_at: Monotoni
     step == :piece(silent) and any Source.answers(_, other) returned true { other != silent }
   }
 
+  // No probe is about a file that's behind the learner.
+  claim before Source.ask(_, other, _, _) { (old @left).course.names(other) }
+
   // A refused file can't go ahead of the others again until they've had a piece.
-  claim if succeeds and result and step is :piece(name) {
+  claim if succeeds and result and step is :piece(name) and @left.course.names(name) {
     @refusals.passed_over.get(name)?.pieces_left != 0
   }
 
@@ -287,7 +321,13 @@ fn Fetcher.range_for(self, step: Step) -> Range {
 
 // Returns how the source failed, if it did.
 fn Fetcher.attempt(edit self, step: Step) -> source.Failure? {
+  proved require @left.course.names(step.file())
   proved require if step is :piece(name) { not @stock.is_complete(name) }
+
+  // No other file is moved.
+  claim before io.rename_new(from, to, durable) {
+    durable and (old @job.shelf).is_move_of(step.file(), from, to)
+  }
 
   // It asks from the file's first missing byte, and for no more than one piece.
   claim before Source.ask(_, asked, start, length) {
@@ -336,6 +376,7 @@ fn Fetcher.attempt(edit self, step: Step) -> source.Failure? {
   }
 
   @follow(name, answer.edition)
+  prove if step is :piece(_) { @fillings.has(name) }
   if edit @fillings.get(name) is some(filling) and filling.store(answer) is some(mark) {
     edit stored = @stock.files.get(name) else panic("a file that has a filling is in stock")
     stored.add(mark.index, mark.digest)
@@ -362,6 +403,8 @@ fn Fetcher.follow(edit self, name: Str, edition: Edition) {
       or ((old @stock).files.get(file) is some(had) and identical(had, stored))
   }
 
+  claim if succeeds and not (old @stock).is_complete(name) { @fillings.has(name) }
+
   // What's stored is only thrown away for a revision.
   claim if (old @stock).files.get(name) is some(stored) and stored.layout.edition == edition {
     succeeds and identical(self, old self) and Filling.begin never called
@@ -382,7 +425,7 @@ fn Fetcher.finish_if_complete(edit self, name: Str) {
   // These are its share of the claims on `run`, whose proof is too large without them.
   claim before io.save(path, _, _) { path == (old @job.shelf).record(name) }
   claim before io.rename_new(from, to, durable) {
-    durable and (old @job.shelf).is_onward_move(from, to)
+    durable and (old @job.shelf).is_move_of(name, from, to)
   }
 
   if @stock.is_complete(name) and @fillings.swap_remove(name) is some(filling) { filling.finish() }

@@ -20,7 +20,7 @@ pub data Retry { interval: Int, pieces_left: Int }
 // - `this_round`: the passed-over files that were asked for since the last piece or pause.
 // - `refused_at`: when the last of those requests failed.
 pub type Refusals {
-  files: List<FileName>,
+  pub readonly files: List<FileName>,
   turn: Size = 0,
   pub readonly suspect: FileName? = none,
   pub readonly passed_over: Map<Text, Retry> = Map(),
@@ -32,6 +32,8 @@ pub fn Refusals.new(take files: List<FileName>) -> Refusals { Refusals { files }
 
 // Goes on with just these files, when the bookmark has moved.
 pub fn Refusals.keep_to(edit self, take files: List<FileName>) {
+  claim @files == files
+
   if files == @files { return }
 
   kept = Set.of(files)
@@ -44,6 +46,10 @@ pub fn Refusals.keep_to(edit self, take files: List<FileName>) {
 // The file to fetch from next: a passed-over one that's due, or else the first of the others.
 pub fn Refusals.next_file(self, stock: Stock, lessons: [Lesson], given_up: Set<Text>) -> FileName? {
   claim if result is some(file) { stock.wants(file, given_up) }
+  claim if result is some(file) {
+    @files.has(file) or any lesson in lessons { lesson.file == file or lesson.worksheets.has(file) }
+  }
+
   claim if @passed_over.is_empty() { result == stock.next_file(lessons, given_up) }
 
   // The others keep their order, and only give way to a file that has waited for its pieces.
@@ -77,6 +83,7 @@ fn Refusals.skipped(self, given_up: Set<Text>) -> Set<Text> {
 // The file to probe after a piece of `silent` got no answer, if the course has another.
 pub fn Refusals.next_probe(edit self, silent: FileName) -> FileName? {
   claim result != silent
+  claim if result is some(file) { @files.has(file) }
   claim identical(self, Refusals { ..old self, turn: @turn })
 
   for _ in 0..@files.size {

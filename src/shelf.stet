@@ -42,6 +42,11 @@ pub spec fn Shelf.is_onward_move(self, from: Path, to: Path) -> Bool {
   }
 }
 
+// An onward move of this file, and of no other.
+pub spec fn Shelf.is_move_of(self, name: Str, from: Path, to: Path) -> Bool {
+  @is_onward_move(from, to) and (from == @partial(name) or from == @finished(name))
+}
+
 // Makes the folders, and keeps other fetches out until the lock is dropped or the process ends.
 pub fn Shelf.take_over(self) -> io.Lock {
   io.make_folders(@folder)

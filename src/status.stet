@@ -16,6 +16,9 @@ pub fn report(course: Course, left: Remainder, shelf: Shelf, rereads: Bool) -> T
       and every name, stored in stock.files { was_surveyed(shelf, name, rereads, stored) }
   }
 
+  // Nothing is read of a file that's behind the learner.
+  claim before survey.survey(_, name, _) { left.course.names(name) }
+
   claim if succeeds {
     any Stock.ready_minutes(_, _) returned minutes { result.ends_with(total_line(minutes)) }
   }

@@ -89,6 +89,11 @@ pub fn Stock.ready_ahead(self, left: Remainder) -> List<Int> {
     seconds == max(@unbroken_share(left.course.lessons[position]) - studied, 0)
   }
 
+  // No time is promised that's before the bookmark.
+  claim if not result.is_empty() and left.at is some(at) {
+    result[0] == 0 or at + result[0] <= left.course.lessons[0].seconds
+  }
+
   var ready = @ready_by_lesson(left.course.lessons)
   if not ready.is_empty() and left.at is some(at) { ready[0] = max(ready[0] - at, 0) }
   ready
@@ -99,6 +104,37 @@ pub fn Stock.ready_minutes(self, left: Remainder) -> Int {
   claim result * 60 <= @ready_ahead(left).sum() < (result + 1) * 60
 
   @ready_ahead(left).sum() / 60
+}
+
+// Whatever becomes of the files that are behind the learner, the minutes are the same.
+pub proof fn studied_files_are_ignored(one: Stock, other: Stock, left: Remainder) {
+  require every file: Text {
+    if left.course.names(file) { identical(one.files.get(file), other.files.get(file)) }
+  }
+
+  claim one.ready_minutes(left) == other.ready_minutes(left)
+
+  spec lessons = left.course.lessons
+  prove every lesson in lessons {
+    left.course.names(lesson.file) and every sheet in lesson.worksheets { left.course.names(sheet) }
+  }
+
+  prove every lesson in lessons {
+    one.unbroken_share(lesson) == other.unbroken_share(lesson)
+      and one.has_every_byte(lesson.file) == other.has_every_byte(lesson.file)
+      and one.has_worksheets(lesson) == other.has_worksheets(lesson)
+  }
+
+  prove every position in 0..lessons.size {
+    one.can_reach(lessons, position) == other.can_reach(lessons, position)
+  }
+
+  spec ours = one.ready_ahead(left)
+  spec theirs = other.ready_ahead(left)
+  prove if ours.size < lessons.size { not one.can_reach(lessons, ours.size) }
+  prove if theirs.size < lessons.size { not other.can_reach(lessons, theirs.size) }
+  prove ours.size == theirs.size
+  prove ours == theirs
 }
 
 pub fn Stock.wants(self, file: Str, given_up: Set<Text>) -> Bool {
