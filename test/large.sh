@@ -25,3 +25,7 @@ test "$code" = 1
 test "$(tail -n 1 out)" = '421 minutes ready'
 test "$(du -m home/partial/huge-1099511627776 | cut -f1)" -lt 260
 test "$("$PROGRAM" status course.json home --recheck | tail -n 1)" = '421 minutes ready'
+
+# 150 short lessons and half a minute are behind this bookmark.
+test "$("$PROGRAM" bookmark course.json home 151-1000 0:30)" = '270 minutes ready'
+test "$("$PROGRAM" status course.json home | grep -c ': studied$')" = 150
