@@ -1165,3 +1165,18 @@ test "at whatever moment I move on and delete what's behind me, the fetch does t
     }
   })
 }
+
+test "a fetch leaves the partial files and records that are behind me as they are" with scenarios {
+  with_tool(() => {
+    Publisher.lose_signal_after(3)
+    expect run_fetch().exit_code == 1
+    Publisher.regain_signal()
+    expect bookmark_at("one end").exit_code == 0
+    write_file("home/partial/one", "my notes")
+    paths = ["partial/one", "records/one", "finished/sheet", "records/sheet"]
+    before = paths.map(path => read_file_bytes("home/{path}") else panic("it was fetched"))
+
+    expect run_fetch(each("", "--recheck")) == CommandResult { stdout: totals([0, 4, 5]) }
+    for position, path in paths { expect read_file_bytes("home/{path}") == before[position] }
+  })
+}
