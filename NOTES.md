@@ -36,9 +36,13 @@
 - A bookmark is damaged if it fails its checksum, or isn't a plain file. One that the disk won't
   read stops the command with exit code 3, so that a passing fault exposes no file that's behind me.
 - A running fetch warns once more for each new bookmark that it can't use.
+- `bookmark` exits with 3 if a folder or a symbolic link has the bookmark's name.
 - A file that's needed again has a fresh start in that fetch: it's no longer passed over or left for
   another time, and if it's finished, it's checked for revisions again, in course order.
-- Moving the bookmark doesn't renew the patience.
+- Moving the bookmark doesn't renew the patience, but a fetch that has no more to do still exits
+  with 0.
+- Whenever the bookmark is set, a running fetch also notices any needed file that's been deleted,
+  since it may have been behind me for a moment.
 - Names have no folders, control characters or marks of text direction in them, and don't begin with
   `.`, `-` or `+`. A lesson is listed once, but lessons may share a worksheet. An unknown field in
   the list is refused.
@@ -66,9 +70,10 @@
 - Damage that a fetch has reported stays known, even if that fetch is cut short. `status --recheck`
   saves nothing.
 - If another program changes a partial file during a fetch, the fetch stops with exit code 3, and
-  the next one mends it. A change that's made while the fetch is storing a piece there looks like
-  its own, and so does damage that leaves the size and time alone. Those pieces still count, until
-  `--recheck` finds them, or the reading before the file is finished, which stops the fetch
+  the next one mends it. If the bookmark was set during that request, the fetch goes on, and mends
+  the file if it's still needed. A change that's made while the fetch is storing a piece there looks
+  like its own, and so does damage that leaves the size and time alone. Those pieces still count,
+  until `--recheck` finds them, or the reading before the file is finished, which stops the fetch
   likewise.
 - A finished file whose fetched bytes were changed counts only up to the first changed piece, and
   the next fetch sets it aside and restores it. One that was only added to at its end stays, and
