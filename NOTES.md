@@ -1,9 +1,12 @@
 # Notes
 
 ## Open questions
-- **Should a running fetch read the list again?** It doesn't. So if I add a lesson and bookmark it
-  while a fetch runs, that fetch doesn't have the lesson in its list. It warns and goes on as with
-  no bookmark, and may then fetch studied files again, or set aside those that I've written in.
+- **With `--ignore-revisions`, what becomes of an unfinished file that's been revised?** The source
+  only has the new revision, so the file can't go on (rule 2) or start again (rule 12). For now it
+  keeps its pieces and is left for another time: the rest go on, and the fetch exits with 1.
+- **Is a file with no stored piece "started"?** A worksheet that I've written all over has none, for
+  one. For now it isn't, so `--ignore-revisions` fetches it as the source has it now. That loses
+  nothing, and leaving it would hold up its lesson and all those after it.
 
 ## Rules that must always hold
 1. A range is recorded as present only after its bytes are on disk.
@@ -24,6 +27,10 @@
     never changes or moves one.
 11. A bookmark that was set survives a kill or a power cut. If setting it is cut short, or two are
     set at once, I have one whole bookmark or the other.
+12. With `--ignore-revisions`, a revision never costs me a stored piece, lowers my ready minutes or
+    moves a finished file, and no finished file is checked for one.
+13. That option lasts for one fetch. Without it, every request and every answer is as though there
+    were no such option.
 
 ## Other rules
 - Counting stops at the first gap: a later lesson doesn't count while an earlier one is unfinished.
@@ -35,10 +42,14 @@
   the rest of it is unstudied.
 - A bookmark is damaged if it fails its checksum, or isn't a plain file. One that the disk won't
   read stops the command with exit code 3, so that a passing fault exposes no file that's behind me.
+- A running fetch doesn't read the list again. So if I add a lesson and bookmark it meanwhile, that
+  fetch warns and goes on as with no bookmark. It may then fetch studied files again, or set aside
+  those that I've written in.
 - A running fetch warns once more for each new bookmark that it can't use.
 - `bookmark` exits with 3 if a folder or a symbolic link has the bookmark's name.
 - A file that's needed again has a fresh start in that fetch: it's no longer passed over or left for
-  another time, and if it's finished, it's checked for revisions again, in course order.
+  another time. If it's finished, it's checked for revisions again, in course order, unless they're
+  ignored.
 - Moving the bookmark doesn't renew the patience, but a fetch that has no more to do still exits
   with 0.
 - Whenever the bookmark is set, a running fetch also notices any needed file that's been deleted,
@@ -49,9 +60,14 @@
 - Case is compared letter by letter, by Unicode's simple case folding, whatever the language. So ß
   matches ẞ but not SS, and the Turkish ı and İ match only themselves.
 - An empty lesson gives no minutes, and doesn't interrupt the count.
-- A finished file is checked for revisions once in each fetch, one file after each piece. An
-  unfinished one is checked with each of its pieces. A new size counts as a new revision.
-- A lesson stops counting as soon as its revision is noticed, though the old copy is in set-aside/.
+- Unless revisions are ignored, a finished file is checked for them once in each fetch, one file
+  after each piece. An unfinished one is always checked with each of its pieces. A new size counts
+  as a new revision.
+- A lesson stops counting as soon as its revision is taken, though the old copy is in set-aside/.
+- With `--ignore-revisions`, an unfinished file that's been revised costs one request in each fetch.
+  Its answer renews the patience, and counts as a piece for the files that are passed over.
+- With `--ignore-revisions`, a finished file that I've changed is still set aside. If it's been
+  revised too, its intact pieces are kept in partial/, like those of any unfinished file.
 - A file is set aside under the first number that's free, or is a folder without that name in it. A
   number that's taken by anything else, even by a symbolic link, is skipped and left as it is.
 - A file that the source lacks, or that's revised three times in one fetch, is left for another
