@@ -1180,3 +1180,16 @@ test "a fetch leaves the partial files and records that are behind me as they ar
     for position, path in paths { expect read_file_bytes("home/{path}") == before[position] }
   })
 }
+
+test "a running fetch doesn't read the list again, even for a new bookmark" with scenarios {
+  with_tool(() => {
+    list_abc()
+    fetching = fetch_until_request(1)
+    write_file("course", course_list)
+    expect bookmark_at("two 0:00").exit_code == 0
+    expect fetching.wait_for_exit(1m) == 0
+    expect take_requests() == "a 0, b 0, c 0"
+    expect fetching.stderr()
+      == "\"two\": not a lesson in the list, so the bookmark there is ignored\n"
+  })
+}
