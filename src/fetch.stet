@@ -21,6 +21,7 @@ pub data Job {
   piece_size: PieceSize,
   patience: Duration,
   rereads: Bool,
+  ignores_revisions: Bool,
 }
 
 // A source that named a new revision in every answer would otherwise keep one file going forever.
@@ -193,7 +194,7 @@ fn Fetcher.take_stock(edit self, name: FileName) {
   @finish_if_complete(name)
 
   // An unfinished file needs no check, since each of its pieces names the current revision.
-  if @stock.is_complete(name) { @agenda.add_check(name) }
+  if @stock.is_complete(name) and not @job.ignores_revisions { @agenda.add_check(name) }
 }
 
 fn Fetcher.wanted(self) -> FileName? {

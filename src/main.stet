@@ -46,6 +46,7 @@ data FetchOptions {
   timeout: Timeout = 1m,      // how long to wait for one piece
   patience: Duration = 30m,   // how long to keep trying while the source gives no answer
   recheck: Bool,              // read every stored piece, and fetch again any that has changed
+  ignore_revisions: Bool,     // keep the revisions that I have, and fetch only what's missing
 }
 
 type PieceKib = Int where 4 <= it <= 65_536 and it % 4 == 0, "must be a multiple of 4, up to 65536"
@@ -86,6 +87,7 @@ fn run(command: Command) -> u8 {
         piece_size: options.piece_kib * 1024,
         patience: options.patience,
         rereads: options.recheck,
+        ignores_revisions: options.ignore_revisions,
       }
 
       if fetch.run(job) { 0 } else { unfinished }

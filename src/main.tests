@@ -955,10 +955,10 @@ test "a bookmark that can't be used gets one warning, and is left alone" with sc
 }
 
 // Starts a fetch whose requests each take ten seconds, and waits until that many have been made.
-fn fetch_until_request(count: Int, patience: Duration = 30m) -> HostProcess {
+fn fetch_until_request(count: Int, patience: Duration = 30m, options: Str = "") -> HostProcess {
   _ = take_requests()
   Publisher.slow_down(10s)
-  fetching = start_command(patient_fetch(patience))
+  fetching = start_command("{patient_fetch(patience)} {options}")
   wait(1s)
   while Publisher.requests.size < count and fetching.exit_code() is none { wait(2s) }
   fetching
@@ -1191,5 +1191,111 @@ test "a running fetch doesn't read the list again, even for a new bookmark" with
     expect take_requests() == "a 0, b 0, c 0"
     expect fetching.stderr()
       == "\"two\": not a lesson in the list, so the bookmark there is ignored\n"
+  })
+}
+
+const ignoring = "--ignore-revisions"
+
+test "only fetch has --ignore-revisions" with scenarios {
+  with_tool(() => {
+    expect run_command("fetch --help").stdout.contains(ignoring)
+    (command, complaint) = each(
+      ("status course home", "unknown option --ignore-revisions"),
+      ("bookmark course home one 0:00", "too many arguments"),
+    )
+
+    refused = run_command("{command} {ignoring}")
+    expect refused.exit_code == 2 and refused.stdout == "" and refused.stderr.contains(complaint)
+    expect read_file("home/bookmark") is none
+  })
+}
+
+test "I make do with my revisions on the train, and take the new ones at home" with scenarios {
+  with_tool(() => {
+    write_file(
+      "course",
+      `
+        {"lessons": [
+          {"file": "a", "seconds": 300, "worksheets": ["w"]},
+          {"file": "b", "seconds": 600},
+          {"file": "c", "seconds": 240}
+        ]}
+        `,
+    )
+    for name in ["w", "a", "c"] { Publisher.publish(name, 4) }
+    Publisher.publish("b", 16_384)
+    Publisher.lose_signal_after(4)
+    first = run_fetch()
+    expect first.exit_code == 1 and first.stdout == totals([0, 5, 7, 10])
+
+    _ = take_requests()
+    Publisher.publish("w", 4)
+    Publisher.publish("a", 6)
+    Publisher.lose_signal_after(1)
+    second = run_fetch(ignoring)
+    expect second.exit_code == 1 and second.stdout == totals([10, 12])
+    expect status() == CommandResult {
+      stdout: """
+        finished/w: complete
+        finished/a: complete; 5:00 of 5:00 ready
+        partial/b: bytes 0-12287 of 16384; 7:30 of 10:00 ready
+        c: not started; 0:00 of 4:00 ready
+        12 minutes ready
+
+        """,
+    }
+
+    Publisher.publish("c", 5)
+    Publisher.regain_signal()
+    expect run_fetch(ignoring) == CommandResult { stdout: totals([12, 15, 19]) }
+    expect read_file_bytes("home/finished/c") == Publisher.current("c")
+    Publisher.lose_signal_after(0)
+    expect run_fetch("{ignoring} --recheck") == CommandResult { stdout: totals([19]) }
+    expect take_requests() == "b 2, b 3, b 3, c 0"
+
+    Publisher.regain_signal()
+    at_home = run_fetch()
+    expect at_home.exit_code == 0 and at_home.stdout == totals([19, 0, 19, 0, 19])
+    expect at_home.stderr.contains("revised")
+
+    write_file("home/finished/w", "my answers")
+    Publisher.publish("a", 3)
+    mended = run_fetch(ignoring)
+    expect mended.exit_code == 0 and mended.stdout == totals([0, 19])
+    expect mended.stderr.contains("set-aside")
+  })
+}
+
+test "when revisions are ignored, a file that's needed again isn't checked" with scenarios {
+  with_tool(() => {
+    list_abc(c: 2)
+    Publisher.lose_signal_after(2)
+    expect run_fetch().exit_code == 1
+    Publisher.regain_signal()
+    expect bookmark_at("c 0:00").exit_code == 0
+    for name in ["a", "b"] { Publisher.publish(name, 100) }
+
+    fetching = fetch_until_request(1, options: ignoring)
+    expect bookmark_at("a 0:00").exit_code == 0
+    expect fetching.wait_for_exit(1m) == 0
+    expect take_requests() == "c 0, c 1"
+    expect fetching.stdout() == totals([0, 5, 7]) and fetching.stderr() == ""
+  })
+}
+
+test "when revisions are ignored, a finished file is still a probe, and nothing comes of that"
+    with scenarios {
+  with_tool(() => {
+    list_abc()
+    Publisher.lose_signal_after(1)
+    expect run_fetch().exit_code == 1
+    Publisher.regain_signal()
+    _ = take_requests()
+    Publisher.publish("a", 100)
+    for request in [0, 2] { Publisher.plan_tunnel(request, 1) }
+
+    fetched = run_command("{patient_fetch(3s)} {ignoring}")
+    expect fetched.exit_code == 0 and fetched.stdout == totals([1, 7])
+    expect take_requests() == "b 0, a?, b 0, c 0, b 0"
   })
 }
