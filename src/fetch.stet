@@ -376,6 +376,11 @@ fn Fetcher.attempt(edit self, step: Step) -> source.Failure? {
     return failure
   }
 
+  if @keeps_other_revision(name, answer.edition) {
+    @give_up(name, "it's been revised, and --ignore-revisions keeps the pieces that are stored")
+    return none
+  }
+
   @follow(name, answer.edition)
   prove if step is :piece(_) { @fillings.has(name) }
   if edit @fillings.get(name) is some(filling) and filling.store(answer) is some(mark) {
@@ -389,6 +394,15 @@ fn Fetcher.attempt(edit self, step: Step) -> source.Failure? {
   }
 
   none
+}
+
+// The source only has this revision, so a file that keeps another can't go on. One with no pieces
+// has nothing to keep, and is like a file that isn't started.
+fn Fetcher.keeps_other_revision(self, name: Str, edition: Edition) -> Bool {
+  @job.ignores_revisions
+    and @stock.files.get(name) is some(stored)
+    and stored.layout.edition != edition
+    and not stored.digests.is_empty()
 }
 
 // Starts the file afresh, unless what's stored is of this revision.
@@ -413,7 +427,7 @@ fn Fetcher.follow(edit self, name: Str, edition: Edition) {
 
   if @stock.files.get(name) is some(stored) {
     if stored.layout.edition == edition { return }
-    Log.line("{name}: revised, so it starts again")
+    if not @job.ignores_revisions { Log.line("{name}: revised, so it starts again") }
     @restarts.increment(name)
   }
 

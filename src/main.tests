@@ -1299,3 +1299,97 @@ test "when revisions are ignored, a finished file is still a probe, and nothing 
     expect take_requests() == "b 0, a?, b 0, c 0, b 0"
   })
 }
+
+fn kept_message(name: Str) -> Text {
+  reason = "it's been revised, and --ignore-revisions keeps the pieces that are stored"
+  "\"{name}\": left for another time, since {reason}\n"
+}
+
+test "an unfinished lesson keeps its pieces when its revision is ignored, and the rest go on"
+    with scenarios {
+  with_tool(() => {
+    size = each(12_288, 12_289, 4096, 0)
+    if size != 12_288 and each(false, true) { Publisher.stop_numbering_revisions() }
+    Publisher.revise_after(3, "one", Size(size))
+    expect run_fetch(ignoring)
+      == CommandResult { exit_code: 1, stdout: totals([0, 3, 6]), stderr: kept_message("one") }
+    expect take_requests() == "sheet 0, one 0, one 1, one 2, two 0, two 1"
+    expect status().stdout.contains("partial/one: bytes 0-8191 of 12288; 6:40 of 10:00 ready\n")
+    expect_honest_disk()
+
+    expect run_command("{patient_fetch(1m)} {ignoring}")
+      == CommandResult { exit_code: 1, stdout: totals([6]), stderr: kept_message("one") }
+    expect take_requests() == "one 2"
+
+    at_home = run_fetch()
+    expect at_home.exit_code == 0 and last_minutes(at_home.stdout) == if size == 0 { 5 } else { 15 }
+    expect read_file_bytes("home/finished/one") == Publisher.current("one")
+  })
+}
+
+test "a changed lesson is set aside, and keeps its intact pieces when its revision is ignored"
+    with scenarios {
+  with_tool(() => {
+    expect run_fetch().exit_code == 0
+    options = each("", "--recheck")
+    rot("home/finished/one")
+    changed = read_file_bytes("home/finished/one") else panic("it was fetched")
+    if options == "" { write_file("home/finished/one", changed) }
+    Publisher.publish("one", 12_288)
+    _ = take_requests()
+
+    fetched = run_fetch("{ignoring} {options}")
+    expect fetched.exit_code == 1 and fetched.stdout == totals([3])
+    expect fetched.stderr.ends_with(kept_message("one")) and take_requests() == "one 1"
+    expect read_file_bytes("home/set-aside/1/one") == changed
+    expect status().stdout.contains("partial/one: bytes 0-4095, 8192-12287 of 12288;")
+  })
+}
+
+test "a file with no piece to keep is fetched as it is now, though revisions are ignored"
+    with scenarios {
+  with_tool(() => {
+    expect run_fetch().exit_code == 0
+    notes: Text? = each(none, "my answers")
+    if notes is some(text) {
+      write_file("home/finished/sheet", text)
+    } else {
+      remove_file("home/finished/sheet")
+    }
+
+    Publisher.publish("sheet", each(0, 50, 100, 9000))
+    fetched = run_fetch(ignoring)
+    expect fetched.exit_code == 0 and fetched.stdout == totals([0, 15])
+    expect not fetched.stderr.contains("revised") and read_file("home/set-aside/1/sheet") == notes
+    expect_whole_course()
+  })
+}
+
+test "a file that outgrows each request is left for another time, though revisions are ignored"
+    with scenarios {
+  with_tool(() => {
+    expect run_fetch().exit_code == 0
+    write_file("home/finished/sheet", "my answers")
+    for answers in 0..20 {
+      Publisher.revise_after(answers, "sheet", Size(101 + answers))
+    }
+
+    _ = take_requests()
+    fetched = run_fetch(ignoring)
+    expect fetched.exit_code == 1 and fetched.stderr.ends_with("since it keeps being revised\n")
+    expect take_requests() == "sheet 0, sheet 0, sheet 0"
+  })
+}
+
+test "an ignored revision ends a file's passing over, and counts as a piece for the others"
+    with scenarios {
+  with_tool(() => {
+    list_abc(b: 2, c: 2)
+    Publisher.stop_answering_about("a")
+    for request in [5, 7] { Publisher.plan_tunnel(request, 1) }
+    Publisher.revise_after(4, "b", 100)
+    fetched = run_command("{patient_fetch(1s)} {ignoring}")
+    expect fetched.exit_code == 1 and fetched.stderr.contains(kept_message("b"))
+    expect take_requests() == "a 0, b?, a 0, b 0, a 0, b 1, c?, b 1, c 0, b 1, a 0, c 1, a 0, a 0"
+  })
+}
