@@ -1393,3 +1393,60 @@ test "an ignored revision ends a file's passing over, and counts as a piece for 
     expect take_requests() == "a 0, b?, a 0, b 0, a 0, b 1, c?, b 1, c 0, b 1, a 0, c 1, a 0, a 0"
   })
 }
+
+test "from any start, whatever is revised and ignored, I keep what I had and get the rest"
+    with scenarios {
+  set_time_limit(120s)
+  with_tool(() => {
+    Publisher.lose_signal_after(each(0..=6))
+    before = last_minutes(run_fetch().stdout)
+    Publisher.regain_signal()
+    had = Publisher.take_pieces()
+    _ = take_requests()
+
+    var requests = List<Text>(), finished = List<List<u8>?>()
+    for (name, count) in [("sheet", 1), ("one", 3), ("two", 2)] {
+      first = Publisher.current(name)
+      is_revised = each(false, true)
+      if is_revised { Publisher.publish(name, first.size) }
+      missing = List.filled_by(count, index => "{name} {index}").filter(piece => not had.has(piece))
+      is_stuck = is_revised and 0 < missing.size < count
+      requests.extend(if is_stuck { missing[..1] } else { missing[..] })
+      finished.push(
+        if is_stuck { none } else if missing.is_empty() { first } else { Publisher.current(name) }
+      )
+    }
+
+    fetched = run_fetch(ignoring)
+    expect fetched.exit_code == if finished.has(none) { 1 } else { 0 }
+    expect Publisher.take_requests() == requests
+    expect names.map(name => read_file_bytes("home/finished/{name}")) == finished
+    minutes = fetched.stdout.lines().map(line => last_minutes(line))
+    expect minutes.first() == before and minutes.is_sorted()
+    expect_honest_disk()
+
+    expect run_fetch().exit_code == 0
+    expect_whole_course()
+  })
+}
+
+test "whatever fails, revisions that are ignored cost me nothing" with scenarios {
+  set_time_limit(120s)
+  with_tool(() => {
+    Publisher.lose_signal_after(3)
+    expect run_fetch().exit_code == 1
+    Publisher.regain_signal()
+    earlier = Publisher.current("sheet")
+    for name in names { Publisher.publish(name, 5000) }
+
+    _ = simulate(() => run_fetch(ignoring))
+    if each(false, true) { power_loss() }
+    expect status().stdout.contains("partial/one: bytes 0-8191 of 12288; 6:40 of 10:00 ready\n")
+
+    expect run_fetch(ignoring).exit_code == 1
+    expect read_file_bytes("home/finished/sheet") == earlier
+    expect read_file_bytes("home/finished/two") == Publisher.current("two")
+    expect status().stdout.ends_with("\n6 minutes ready\n")
+    expect_honest_disk()
+  })
+}

@@ -29,3 +29,12 @@ test "$("$PROGRAM" status course.json home --recheck | tail -n 1)" = '421 minute
 # 150 short lessons and half a minute are behind this bookmark.
 test "$("$PROGRAM" bookmark course.json home 151-1000 0:30)" = '270 minutes ready'
 test "$("$PROGRAM" status course.json home | grep -c ': studied$')" = 150
+
+# Every file is revised. Only the terabyte is unfinished, so nothing else is asked about.
+sed -i 's/ first"/ second"/; s/^\[ .*/echo "$1 $2" >> requests/' source
+code=0
+"$PROGRAM" fetch course.json home --source ./source --ignore-revisions > out || code=$?
+test "$code" = 1
+test "$(cat out)" = '270 minutes ready'
+test "$(cat requests)" = 'huge-1099511627776 268435456'
+test "$("$PROGRAM" status course.json home | tail -n 1)" = '270 minutes ready'
