@@ -55,6 +55,9 @@ type Fetcher {
     if @agenda.has_check(name) or @refusals.files.has(name) { @left.course.names(name) }
   }
 
+  // While revisions are ignored, no file is waiting for a check.
+  claim every name: FileName { not (@job.ignores_revisions and @agenda.has_check(name)) }
+
 // Returns whether all is there that isn't behind the learner.
 pub fn run(take job: Job) -> Bool {
   // Only working files are ever written, replaced or deleted. A finished one can only be moved, by
@@ -254,6 +257,8 @@ fn Fetcher.stop(edit self) -> Bool {
 
 // Tells a refusal from a tunnel, and pauses only for a tunnel. Returns false if it's time to stop.
 fn Fetcher.handle_silence(edit self, step: Step, reason: Str, asked_at: MonotonicTime) -> Bool {
+  proved require if @job.ignores_revisions { step is :piece(_) }
+
   // Whatever a probe is told, it changes nothing that's stored and doesn't renew the patience.
   claim identical(@stock, old @stock) and identical(@given_up, old @given_up)
   claim @silent_since == ((old @silent_since) else asked_at)
@@ -320,10 +325,35 @@ fn Fetcher.range_for(self, step: Step) -> Range {
   stored.layout.range_of(stored.first_gap)
 }
 
+// Revisions are ignored, and the source has answered with another one for a file that had a piece.
+spec fn Fetcher.was_answer_ignored(self, name: Str) -> Bool {
+  @job.ignores_revisions
+    and @stock.files.get(name) is some(had)
+    and not had.digests.is_empty()
+    and any Source.ask(_, _, _, _) returned given { given.edition != had.layout.edition }
+}
+
 // Returns how the source failed, if it did.
 fn Fetcher.attempt(edit self, step: Step) -> source.Failure? {
   proved require @left.course.names(step.file())
   proved require if step is :piece(name) { not @stock.is_complete(name) }
+  proved require if @job.ignores_revisions { step is :piece(_) }
+
+  // While revisions are ignored, no answer costs a stored piece or a ready minute.
+  claim if old @job.ignores_revisions { @stock.keeps_all_of(old @stock) }
+  claim if old @job.ignores_revisions {
+    @stock.ready_minutes(@left) >= (old @stock).ready_minutes(old @left)
+  } by {
+    if @job.ignores_revisions { study.kept_pieces_keep_minutes(old @stock, @stock, @left) }
+  }
+
+  // An answer that's ignored moves no file and starts none again, and its file is left.
+  claim if (old self).was_answer_ignored(step.file()) {
+    io.rename_new never called
+      and Filling.begin never called
+      and Filling.store never called
+      and @given_up.has(step.file())
+  }
 
   // No other file is moved.
   claim before io.rename_new(from, to, durable) {
@@ -348,11 +378,16 @@ fn Fetcher.attempt(edit self, step: Step) -> source.Failure? {
     any Source.ask(_, asked, _, _) returned given { asked == filling.name and given == answer }
   }
 
-  // A piece that arrives is always offered to its file.
-  claim if succeeds and result is none and step is :piece(_) { Filling.store returned _ }
+  // Any other piece that arrives is offered to its file.
+  claim if succeeds
+      and result is none
+      and step is :piece(_)
+      and not (old self).was_answer_ignored(step.file()) {
+    Filling.store returned _
+  }
 
-  // After an answer, what's in stock is of the revision that it named.
-  claim if succeeds and result is none {
+  // After any other answer, what's in stock is of the revision that it named.
+  claim if succeeds and result is none and not (old self).was_answer_ignored(step.file()) {
     any Source.ask(_, _, _, _) returned given {
       @stock.files.get(step.file())?.layout.edition == given.edition
     }
@@ -419,6 +454,10 @@ fn Fetcher.follow(edit self, name: Str, edition: Edition) {
   }
 
   claim if succeeds and not (old @stock).is_complete(name) { @fillings.has(name) }
+
+  claim every other: Text {
+    other == name or identical(@stock.files.get(other), (old @stock).files.get(other))
+  }
 
   // What's stored is only thrown away for a revision.
   claim if (old @stock).files.get(name) is some(stored) and stored.layout.edition == edition {

@@ -131,6 +131,68 @@ pub proof fn studied_files_are_ignored(one: Stock, other: Stock, left: Remainder
   prove if theirs.size < lessons.size { not other.can_reach(lessons, theirs.size) }
 }
 
+// Each file that had a piece or was complete is of the same revision, and still has its pieces.
+pub spec fn Stock.keeps_all_of(self, earlier: Stock) -> Bool {
+  every file, had in earlier.files {
+    (had.digests.is_empty() and not earlier.has_every_byte(file))
+      or (@files.get(file) is some(stored)
+        and stored.layout == had.layout
+        and every index, _ in had.digests { stored.digests.has(index) })
+  }
+}
+
+// A file's unbroken beginning is no shorter while it keeps its pieces.
+proof fn beginning_is_kept(earlier: Stock, later: Stock, file: Str) {
+  require later.keeps_all_of(earlier)
+  claim if earlier.files.get(file) is some(had) {
+    (had.unbroken_bytes() == 0 and not earlier.has_every_byte(file))
+      or (later.files.get(file) is some(stored)
+        and stored.layout == had.layout
+        and stored.unbroken_bytes() >= had.unbroken_bytes())
+  }
+
+  if earlier.files.get(file) is some(had) {
+    if had.first_gap > 0 {
+      prove had.digests.has(0)
+      prove not had.digests.is_empty()
+      if later.files.get(file) is some(stored) {
+        prove not had.digests.has(stored.first_gap)
+        prove stored.first_gap >= had.first_gap
+      }
+    }
+  }
+}
+
+// No minute is lost while no piece is.
+pub proof fn kept_pieces_keep_minutes(earlier: Stock, later: Stock, left: Remainder) {
+  require later.keeps_all_of(earlier)
+  claim later.ready_minutes(left) >= earlier.ready_minutes(left)
+
+  spec lessons = left.course.lessons
+  prove every file: Text {
+    if earlier.has_every_byte(file) { later.has_every_byte(file) }
+  } by {
+    beginning_is_kept(earlier, later, file)
+  }
+
+  prove every lesson in lessons {
+    later.unbroken_share(lesson) >= earlier.unbroken_share(lesson)
+  } by {
+    beginning_is_kept(earlier, later, lesson.file)
+  }
+
+  prove every position in 0..lessons.size {
+    if earlier.can_reach(lessons, position) { later.can_reach(lessons, position) }
+  }
+
+  spec before = earlier.ready_ahead(left)
+  spec after = later.ready_ahead(left)
+  prove if after.size < lessons.size { not earlier.can_reach(lessons, after.size) }
+  prove before.size <= after.size
+  prove every position, seconds in before { seconds <= after[position] }
+  prove before.sum() <= after[..before.size].sum()
+}
+
 pub fn Stock.wants(self, file: Str, given_up: Set<Text>) -> Bool {
   claim result == not (@has_every_byte(file) or given_up.has(file))
 
