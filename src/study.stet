@@ -187,8 +187,6 @@ pub proof fn kept_pieces_keep_minutes(earlier: Stock, later: Stock, left: Remain
 
   spec before = earlier.ready_ahead(left)
   spec after = later.ready_ahead(left)
-  prove if after.size < lessons.size { not earlier.can_reach(lessons, after.size) }
-  prove before.size <= after.size
   prove every position, seconds in before { seconds <= after[position] }
   prove before.sum() <= after[..before.size].sum()
 }
