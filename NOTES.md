@@ -67,7 +67,8 @@
 - With `--ignore-revisions`, an unfinished file that's been revised costs one request in each fetch.
   Its answer renews the patience, and counts as a piece for the files that are passed over.
 - With `--ignore-revisions`, a finished file that I've changed is still set aside. If it's been
-  revised too, its intact pieces are kept in partial/, like those of any unfinished file.
+  revised too, its intact pieces are kept in partial/, like those of any unfinished file. A file
+  in finished/ that doesn't count, since no record vouches for it, is set aside as usual too.
 - A file is set aside under the first number that's free, or is a folder without that name in it. A
   number that's taken by anything else, even by a symbolic link, is skipped and left as it is.
 - A file that the source lacks, or that's revised three times in one fetch, is left for another
