@@ -75,3 +75,67 @@ Each was seen, and may be deliberate.
   with 2, and its message speaks of `may run`, which a user can't set. README.md doesn't say so.
 - **Nothing can be linked to another disk.** If finished/, or one needed lesson in it, is a link
   that leads elsewhere, every fetch exits with 3 and fetches nothing. NOTES.md only gives the second.
+
+## 2027-01-09, a second review, at 7671ab6
+The code is as it was in the review above, so its three bugs stand. This one looked elsewhere, and
+found no new bug in the program, and one in README.md. Tried on the built program:
+- 2,923 fetches under strace, with a full disk, an I/O error or a kill at each open, read, write,
+  sync, resize, move and removal in turn. They were new fetches, mendings, and revisions both taken
+  and ignored. No finished file or note was lost, no total was too high, and the next fetch always
+  completed the course and left nothing behind.
+- A real terminal, five signals, closed standard streams, and sources that hang, stop themselves,
+  ignore SIGTERM or leave their process group. None outlived its request.
+- A lesson of 5 GB, fetched (20 s) and mended past 4 GiB, and one of 58,594 pieces, which didn't
+  slow down. 1,597 each of `status` and `bookmark` ran beside a fetch of 24,415 pieces.
+- Every Unicode character in a revision, the most distant file times, odd folders in set-aside/, a
+  piped list, and a folder that's a link, is its own source, or is deleted during a fetch.
+- README.md's examples, as they're written.
+
+The disk's faults were injected. A real full disk, a power cut, a sleeping laptop, FAT, NFS and a
+user who isn't root weren't tried.
+
+### Bugs
+**4. README.md's bookmark example calls a worksheet studied that's still needed.** Follow "Try it"
+until numbers.mp3 is half fetched. Then run the `bookmark` command under "Keeping your place", and
+`status`.
+- Right: the two agree. README.md says that the first line is `phrases.pdf: studied`, and that such
+  a file may be written in or deleted.
+- Seen: `finished/phrases.pdf: complete`, and deleting that file takes 2 minutes to 0. The program
+  keeps to rule 9, since demo/course.json has numbers.mp3 require phrases.pdf. It's the example
+  that's wrong, and it teaches the wrong rule for a shared worksheet.
+
+### For the owner to decide
+Each was seen, and may be deliberate. The lessons `a` and `b` are as in the review above.
+- **The sample source can mix revisions.** demo/folder-source goes by size and modification time.
+  With half of `a` fetched, I replaced it with other bytes of the same size and time, as a tag editor
+  that keeps times would. finished/a was half of each, with exit code 0, even after `--recheck`. The
+  source is trusted, but this is the one that users will copy. Should it be stricter, or say so?
+- **A lesson that's caught in mid-upload counts at its full length.** With only 100 KiB of the
+  school's `a` there, a fetch set my whole copy aside, finished the stub, and said 20 minutes with
+  exit code 0. `--ignore-revisions` then keeps the stub. If it's caught at 0 bytes, `a` is
+  `complete`, and the count skips it and goes on to `b`. Should an empty lesson stop the count?
+- **A folder isn't tied to its course.** With a second course whose files have the same names,
+  `status` and `fetch --ignore-revisions` said 20 minutes with exit code 0, all of them the first
+  course's. README.md doesn't say that each course needs its own folder.
+- **A file of mine in records/ is deleted without a word.** I fetched into a folder that already had
+  my own records/a, and it was replaced, with no copy in set-aside/. README.md only warns of
+  partial/, and never names records/ as the program's, except among the proofs.
+- **A lesson that grows by a second undoes `end`.** I bookmarked `a` at `end` and deleted it, as
+  README.md allows. The list then gave it 601 seconds, and 10 minutes became 0 until all of `a` was
+  fetched again, even with `--ignore-revisions`. NOTES.md allows this. Should `end` stay the end?
+- **A weak signal can't go on with a started file.** If its piece takes longer than `--timeout`, a
+  smaller `--piece-kib` doesn't help, since the file keeps its piece size. It's passed over as
+  refused, and gains nothing. Only a longer `--timeout` helps, and no message says so.
+- **A source can't ask for a password.** One that reads the terminal, as ssh would, ends the fetch
+  with exit code 2 and advice to `use group: :inherit`, which a user can't do. README.md doesn't say
+  so, and bug 1 bars the usual way around it, a shared connection.
+- **A share that drops out isn't always waited for.** If the source program is on it, the fetch ends
+  with exit code 2. If it leaves an empty mount point, demo/folder-source says that no file exists,
+  and the fetch ends at once with 1.
+- **One bad file stops all the others.** If a finished `a` can't be read back, or a new `a` is too
+  large for the disk, the fetch exits with 3 and never asks for `b`.
+- **A withdrawn lesson makes every fetch exit with 1, though I have it all.** NOTES.md leaves such a
+  file for another time, but README.md says that a fetch exits with 0 once it has all that isn't
+  behind me.
+- **A link in finished/ doesn't always stop a command,** as NOTES.md says that it does. If its file
+  has no record yet, `status` says `not started`, and a fetch sets the link aside. No harm came of it.
