@@ -31,12 +31,16 @@
     moves a finished file, and no finished file is checked for one.
 13. That option lasts for one fetch. Without it, every request and every answer is as though there
     were no such option.
+14. A whole answer from a source that exits with 0 in time is never taken for a tunnel.
 
 ## Other rules
 - Counting stops at the first gap: a later lesson doesn't count while an earlier one is unfinished.
 - A lesson plays from its first byte at an even rate, so a third of its bytes is a third of its
   length.
 - Each answer names the revision that its bytes came from, and the source is trusted on that.
+- Neither a helper nor any amount of messages on standard error changes what comes of a request, so
+  exit code 66 still means that there's no such file. What a helper prints on standard output before
+  it's killed is part of the answer.
 - A deleted file is fetched again, unless it's behind me. Files that aren't listed are left alone.
 - `end` is saved as the lesson's length at that moment. If the list later makes the lesson longer,
   the rest of it is unstudied.

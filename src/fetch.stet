@@ -88,7 +88,7 @@ pub fn run(take job: Job) -> Bool {
     io.lock,
     io.sync,
     io.sync_parent,
-    exec.run,
+    exec.run_streaming,
   ]
 
   // Requests and moves are only made where their file is claimed not to be behind the learner.

@@ -23,7 +23,7 @@ pub data CannotRun { reason: Text }
 
 const no_such_file_code = 66  // EX_NOINPUT, from sysexits.h
 
-// Room for the first line, and for messages on standard error.
+// Room for the first line, and for the last messages on standard error.
 const spare_bytes = 1 << 20
 
 // With a length of 0, this asks only which revision is current.
@@ -36,20 +36,28 @@ pub fn Source.ask(self, file: FileName, start: Int, length: Int) -> Answer {
 
   command: Command = "{@program} {exec.any_argument(file)} {start} {length}"
 
-  // As a tree, a script takes its own children with it when it times out or we're killed.
+  // As a tree, a script takes its helpers with it when it ends, times out or we're killed.
   options = exec.Start { group: :tree(0s) }
-  run = exec.run(command, options, @timeout, length + spare_bytes) catch e {
+  stop = exec.StopOptions { error_bytes: spare_bytes }
+  var output = List<u8>()
+  run = exec.run_streaming(command, options, @timeout, stop: stop, on_output: chunk => {
+    output.extend(chunk)
+    if output.size > length + spare_bytes { fail Failure.no_answer("it's too large") }
+  }) catch exec.RunError(e) {
     is_wrong_path =
       e.reason is :file(:missing | :denied | :not_folder | :is_folder | :not_file | :invalid)
     if is_wrong_path or e.reason is :not_runnable | :needs_terminal {
       fail CannotRun { reason: "{e}" }
     }
 
-    fail Failure.no_answer("{e.reason}")
+    // A run also fails if a helper had to be killed, in case that cut the output short. But an
+    // answer says how long it is.
+    if e.result.status is not :exited(_) | :killed(_) { fail Failure.no_answer("{e.reason}") }
+    e.result
   }
 
   if run.code() == no_such_file_code { fail Failure.no_such_file }
-  output = run.output_if_ok() else fail Failure.no_answer(complaint(run))
+  if run.code() != 0 { fail Failure.no_answer(complaint(run)) }
   parse(output, start, length)
 }
 

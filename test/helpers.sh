@@ -9,6 +9,9 @@ fetch() {
   code=0
   "$PROGRAM" fetch course.json home --source sh --piece-kib 4 --patience 0s "$@" > out 2> err ||
     code=$?
+
+  # Stet's runtime prints this in a development build, such as the one that's tested.
+  sed -i '/^Exec: a child started with group: :tree exited/d' err
 }
 
 cat > course.json <<'END'
