@@ -1450,3 +1450,34 @@ test "whatever fails, revisions that are ignored cost me nothing" with scenarios
     expect_honest_disk()
   })
 }
+
+// Fetches until the signal is lost after so many pieces, and returns those.
+fn fetch_pieces(count: Int) -> List<Text> {
+  Publisher.lose_signal_after(count)
+  expect run_fetch().exit_code == 1
+  Publisher.regain_signal()
+  _ = take_requests()
+  Publisher.take_pieces()
+}
+
+fn contents_of(path: Str) -> List<u8> { read_file_bytes("home/{path}") else panic("it's missing") }
+
+test "a lesson that I put back, or a halfway backup, doesn't stop the fetch" with scenarios {
+  with_tool(() => {
+    _ = fetch_pieces(2)
+    is_backup = each(false, true)
+    if is_backup {
+      backup = ["partial/one", "records/one"].map(path => (path, contents_of(path)))
+      expect run_fetch().exit_code == 0
+      for (path, bytes) in backup { write_file("home/{path}", bytes) }
+    } else {
+      write_file("home/finished/one", Publisher.current("one"))
+    }
+
+    expect status().stdout.contains("partial/one: bytes 0-4095 of 12288; 3:20 of 10:00 ready\n")
+    minutes: List<Int> = if is_backup { [3, 6, 15] } else { [3, 6, 10, 14, 15] }
+    expect run_fetch() == CommandResult { stdout: totals(minutes) }
+    expect read_file_bytes("home/partial/one") is none
+    expect_whole_course()
+  })
+}
