@@ -1481,3 +1481,101 @@ test "a lesson that I put back, or a halfway backup, doesn't stop the fetch" wit
     expect_whole_course()
   })
 }
+
+// What I may put in finished/, and whether it has all of the lesson.
+table CopyKind  | is_intact: Bool {
+  exact         | true
+  added_to      | true
+  changed_early | false
+  changed_late  | false
+  cut_short     | false
+  empty         | false
+}
+
+fn CopyKind.of(self, lesson: [u8]) -> List<u8> {
+  match self {
+    :exact => copy lesson
+    :added_to => concat([lesson, "my notes"])
+    :changed_early => concat(["my notes", lesson[8..]])
+    :changed_late => concat([lesson[..lesson.size - 8], "my notes"])
+    :cut_short => copy lesson[..lesson.size - 1]
+    :empty => []
+  }
+}
+
+// An intact copy is where I put it, any other is set aside, and the lesson is there either way.
+fn expect_judged(kind: CopyKind, mine: [u8]) {
+  expect contents_of("finished/one")
+    == if kind.is_intact { copy mine } else { Publisher.current("one") }
+  expect read_file_bytes("home/set-aside/1/one") == if kind.is_intact { none } else { copy mine }
+  expect read_file_bytes("home/partial/one") is none
+  expect status().stdout.contains("finished/one: complete;")
+}
+
+test "whatever copy I put back, the fetch goes on from its pieces, and then judges the copy"
+    with scenarios {
+  set_time_limit(120s)
+  with_tool(() => {
+    had = fetch_pieces(each(2, 3))
+    wait(1s)
+    kind = each(CopyKind.all)
+    var missing: List<Text> = ["one 0", "one 1", "one 2", "two 0", "two 1"]
+    missing.retain(piece => not had.has(piece))
+    match each("as it was", "restored", "revised", "deleted") {
+      "restored" => write_file("home/partial/one", contents_of("partial/one"))
+      "revised" => {
+        Publisher.publish("one", 12_288)
+        missing = [missing[0], "one 0", "one 1", "one 2", "two 0", "two 1"]
+      }
+      "deleted" => {
+        remove_file("home/partial/one")
+        if kind is :changed_early { missing.insert(0, "one 0") }
+        if kind is :empty { missing = had[1..] + missing }
+      }
+      else => {}
+    }
+
+    mine = kind.of(Publisher.current("one"))
+    write_file("home/finished/one", mine)
+    expect last_minutes(status().stdout) < 10
+
+    expect run_fetch().exit_code == 0
+    expect Publisher.take_pieces() == missing
+    expect_judged(kind, mine)
+  })
+}
+
+test "whatever fails, a copy that I put back is judged, and no piece is lost" with scenarios {
+  set_time_limit(120s)
+  with_tool(() => {
+    _ = fetch_pieces(3)
+    kind = each(CopyKind.exact, CopyKind.changed_late)
+    mine = kind.of(Publisher.current("one"))
+    write_file("home/finished/one", mine)
+
+    interrupted = simulate(() => run_fetch())
+    power_loss()
+    expect last_minutes(status().stdout) >= last_minutes(interrupted.stdout)
+    expect run_fetch().exit_code == 0
+    expect Publisher.take_pieces().size <= 4
+    expect_judged(kind, mine)
+  })
+}
+
+test "at whatever moment I put a lesson back, the fetch does the rest" with scenarios {
+  set_time_limit(120s)
+  with_tool(() => {
+    _ = fetch_pieces(3)
+    operation = each(1..=300)
+    (fetched, change) = sim.pause_at_file_operation(
+      operation,
+      1m,
+      () => run_fetch(),
+      _ => write_file("home/finished/one", Publisher.current("one")),
+    )
+
+    if operation == 300 { expect change is none }  // So no operation was left out.
+    expect fetched.exit_code == 0 and Publisher.take_pieces() == ["one 2", "two 0", "two 1"]
+    expect_whole_course()
+  })
+}

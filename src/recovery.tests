@@ -242,3 +242,16 @@ test "wherever a mending stops, nothing of it outlasts its failure or the next f
 
   expect io.list_names("home/partial").all(name => name == "a")
 }
+
+test "a copy that's put back is on disk before the partial file is removed" {
+  filled = fill([0, 1, 2])
+  io.save("home/finished/a", contents(size), durable: false)
+  if each(false, true) {
+    modified = io.stat("home/partial/a")?.modified else panic("no file")
+    file_details.set_times("home/finished/a", modified, modified)
+  }
+
+  if each(false, true) { _ = recovered_pieces() } else { filled.finish() }
+  Disk.restart(each(0..10))
+  expect io.read("home/finished/a") == contents(size) and not io.exists("home/partial/a")
+}
