@@ -101,8 +101,11 @@
   counts.
 - A symbolic link that leads out of partial/, finished/ or records/ isn't followed. In place of a
   file that isn't behind me, it stops any command with exit code 3.
-- If an intact finished file also has a copy in partial/, as after a backup is restored, the
-  finished one counts, and a fetch deletes the other.
+- If the record wholly vouches for a finished file that also has a copy in partial/, the finished
+  one counts, and a fetch deletes the other.
+- A finished copy beside a partial file is judged once that file is complete, even if it's revised
+  meanwhile. One that was only added to at its end is intact. A finished copy with no partial file
+  is set aside sooner: at once if it lacks a recorded piece, or when its file starts from nothing.
 - Mending a gap in the middle of a file takes room for a second copy of it. So does going on with a
   partial file that has a hard link elsewhere, since the linked file is left as it is.
 - A file keeps the piece size that it was started with.

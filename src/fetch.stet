@@ -478,6 +478,7 @@ fn Fetcher.follow(edit self, name: Str, edition: Edition) {
 fn Fetcher.finish_if_complete(edit self, name: Str) {
   // These are its share of the claims on `run`, whose proof is too large without them.
   claim before io.save(path, _, _) { path == (old @job.shelf).record(name) }
+  claim before io.remove(path, _) { path == (old @job.shelf).partial(name) }
   claim before io.rename_new(from, to, durable) {
     durable and (old @job.shelf).is_move_of(name, from, to)
   }

@@ -4,7 +4,7 @@ import ./inventory { Inventory, Layout, digest_of }
 import ./record { Encoder, Mark, Stamp }
 import ./shelf { Shelf }
 import ./source { Answer }
-import ./survey { Survey }
+import ./survey { Place, Survey }
 
 // A file in partial/ that's ready for more pieces. Don't use it again after a failure.
 // `pieces` are those that the file held when it was resumed, and those that were stored since.
@@ -39,7 +39,8 @@ pub fn Filling.begin(shelf: Shelf, name: Str, layout: Layout) -> Filling {
     any io.create_new(created, _) returned _ { created == shelf.partial(name) }
   }
 
-  shelf.set_aside(name)
+  // A copy that was put beside a partial file may be of this revision, so `finish` judges it.
+  if not io.exists(shelf.partial(name)) { shelf.set_aside(name) }
   io.remove(shelf.record(name))
   io.remove(shelf.partial(name))
   io.create_new(shelf.partial(name), replacing: none).resize(layout.edition.size)
@@ -182,33 +183,60 @@ pub fn Filling.store(edit self, answer: Answer) -> Mark? {
   mark
 }
 
-// Moves the file to finished/.
+// Moves the file to finished/, unless the learner has put an intact copy there.
 pub fn Filling.finish(take self) {
   proved require every at in 0..@layout.edition.size { @pieces.has(at / @layout.piece_size) }
   claim before Shelf.finish(shelf, name) { shelf == @shelf and name == @name }
-  claim before Shelf.finish(_, _) { was_found_whole(@shelf, @name, @layout) }
+  claim before Shelf.finish(_, _) { was_found_whole(@shelf, @name, @layout, :partial) }
+  claim before io.remove(_, _) { was_found_whole(@shelf, @name, @layout, :finished) }
 
-  if not is_whole(@shelf, @name, @layout) { fail io.error(@shelf.partial(@name), :changed) }
-  @shelf.finish(@name)
+  found = find_whole(@shelf, @name, @layout) else fail io.error(@shelf.partial(@name), :changed)
+  match found.place {
+    :partial => @shelf.finish(@name)
+    :finished => keep_finished(@shelf, @name, found)
+  }
 }
 
-// Reads a partial file back. Its stamp isn't enough, since that misses what someone else writes
-// while we do.
-fn is_whole(shelf: Shelf, name: Str, layout: Layout) -> Bool {
-  claim if succeeds and result { was_found_whole(shelf, name, layout) }
+// Has the record vouch for an intact finished file, and then removes any partial one.
+pub fn keep_finished(shelf: Shelf, name: Str, found: Survey) {
+  proved require found.place is :finished and found.inventory.is_complete()
+  claim before renew_record(_, _, path, listed, stamp) {
+    path == shelf.finished(name) and identical(listed, found.inventory) and stamp == found.stamp
+  }
 
-  found = survey.survey(shelf, name, rereads: true) else return false
+  // The learner's copy may be only in memory, whatever its stamp.
+  claim before io.remove(removed, _) {
+    removed == shelf.partial(name)
+      and any io.File.sync(synced) returned _ { synced.name == shelf.finished(name).display() }
+  }
+
+  has_partial = io.exists(shelf.partial(name))
+  if has_partial or not found.is_at_rest {
+    _ = renew_record(shelf, name, shelf.finished(name), found.inventory, found.stamp)
+  }
+
+  if has_partial { io.remove(shelf.partial(name)) }
+}
+
+// Reads a file back. Its stamp isn't enough, since that misses what someone else writes while we
+// do.
+fn find_whole(shelf: Shelf, name: Str, layout: Layout) -> Survey? {
+  claim if succeeds and result is some(found) {
+    found.inventory.is_complete() and was_found_whole(shelf, name, layout, found.place)
+  }
+
+  found = try survey.survey(shelf, name, rereads: true)
   correct_record(shelf, name, found)
-  found.place is :partial and found.inventory.layout == layout and found.inventory.is_complete()
+  if found.inventory.layout == layout and found.inventory.is_complete() { found } else { none }
 }
 
-// Every piece was read back from the partial file, and is what was fetched of this revision.
-spec fn was_found_whole(shelf: Shelf, name: Str, layout: Layout) -> Bool {
-  any survey.survey(shelf: place, name: file, rereads: again) returned some(found) {
-    place == shelf
+// Every piece was read back from the file in that place, and is what was fetched of this revision.
+spec fn was_found_whole(shelf: Shelf, name: Str, layout: Layout, place: Place) -> Bool {
+  any survey.survey(shelf: home, name: file, rereads: again) returned some(found) {
+    home == shelf
       and file == name
       and again
-      and found.place is :partial
+      and found.place == place
       and found.inventory.layout == layout
       and found.inventory.is_complete()
   }

@@ -25,7 +25,7 @@ claim never uses io.save except [filling.renew_record, Bookmark.save]
 claim never uses filling.renew_record except [
   Filling.resume,
   filling.correct_record,
-  recovery.recover,
+  filling.keep_finished,
 ]
 
 claim never uses Filling.resume except [Filling.begin, recovery.recover]

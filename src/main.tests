@@ -1525,7 +1525,7 @@ test "whatever copy I put back, the fetch goes on from its pieces, and then judg
       "restored" => write_file("home/partial/one", contents_of("partial/one"))
       "revised" => {
         Publisher.publish("one", 12_288)
-        missing = [missing[0], "one 0", "one 1", "one 2", "two 0", "two 1"]
+        missing = missing[..1] + had[1..] + missing[1..]  // The piece that tells of it is kept.
       }
       "deleted" => {
         remove_file("home/partial/one")

@@ -38,11 +38,7 @@ pub fn recover(shelf: Shelf, name: Str, rereads: Bool) -> Recovered? {
   shelf.complete_move(name)
   found = try survey.survey(shelf, name, rereads)
   if found.place is :finished and found.inventory.is_complete() {
-    if not found.is_at_rest {
-      _ = filling.renew_record(shelf, name, shelf.finished(name), found.inventory, found.stamp)
-    }
-
-    if io.exists(shelf.partial(name)) { io.remove(shelf.partial(name)) }
+    filling.keep_finished(shelf, name, found)
     return Recovered { inventory: found.inventory, filling: none }
   }
 
@@ -92,7 +88,8 @@ fn keep_only_inventory(shelf: Shelf, name: Str, found: Survey) {
     }
   }
 
-  shelf.set_aside(name)
+  // Any other finished copy may yet prove intact, once the record has every piece.
+  if found.place is :finished and found.lost > 0 { shelf.set_aside(name) }
 }
 
 // The usual case after a kill: all that's stored is at the beginning, so nothing has to be copied.

@@ -87,9 +87,16 @@ fn Shelf.has_room_aside(self, number: Int, name: Str) -> Bool {
   taken.kind is :folder and not io.exists(@aside(number, name))
 }
 
+// The learner may put a copy in finished/ at any moment, even between these two steps.
 pub fn Shelf.finish(self, name: Str) {
-  @set_aside(name)
-  io.rename_new(@partial(name), @finished(name))
+  loop {
+    @set_aside(name)
+    io.rename_new(@partial(name), @finished(name)) catch io.Error { reason: :exists, .. } {
+      continue
+    }
+
+    return
+  }
 }
 
 // A move that was cut short can leave one file in both partial/ and finished/. This removes the old
