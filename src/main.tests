@@ -1579,3 +1579,32 @@ test "at whatever moment I put a lesson back, the fetch does the rest" with scen
     expect_whole_course()
   })
 }
+
+test "notes near the end of a revised worksheet cost no minute, though revisions are ignored"
+    with scenarios {
+  with_tool(() => {
+    Publisher.publish("sheet", 8192)
+    expect run_fetch().exit_code == 0
+    noted = CopyKind.changed_late.of(Publisher.current("sheet"))
+    write_file("home/finished/sheet", noted)
+    lesson = Publisher.current("one")
+    for name in ["sheet", "one"] { Publisher.publish(name, 8192) }
+    _ = take_requests()
+
+    expect run_fetch(ignoring) == CommandResult {
+      stdout: totals([0, 15]),
+      stderr: """
+        "sheet": 1 of its stored pieces changed, and will be fetched again
+        "sheet": the earlier copy is now in set-aside/1
+        "sheet": revised, so it starts again
+
+        """,
+    }
+
+    expect contents_of("set-aside/1/sheet") == noted and contents_of("finished/one") == lesson
+    expect contents_of("finished/sheet") == Publisher.current("sheet")
+    Publisher.publish("sheet", 8192)
+    expect run_fetch(ignoring) == CommandResult { stdout: totals([15]) }
+    expect take_requests() == "sheet 1, sheet 0"
+  })
+}
