@@ -80,6 +80,11 @@ pub spec fn Course.names(self, file: Str) -> Bool {
   }
 }
 
+// Some lesson is this file, whether or not another requires it.
+pub spec fn Course.has_lesson(self, file: Str) -> Bool {
+  any lesson in @lessons { lesson.file == file }
+}
+
 // Lists each file once, in the order that study needs them: a lesson's worksheets, and then the
 // lesson.
 pub fn Course.files(self) -> List<FileName> {

@@ -325,9 +325,11 @@ fn Fetcher.range_for(self, step: Step) -> Range {
   stored.layout.range_of(stored.first_gap)
 }
 
-// Revisions are ignored, and the source has answered with another one for a file that had a piece.
+// Revisions are ignored, and the source has answered with another one for a lesson that had a
+// piece.
 spec fn Fetcher.was_answer_ignored(self, name: Str) -> Bool {
   @job.ignores_revisions
+    and @job.course.has_lesson(name)
     and @stock.files.get(name) is some(had)
     and not had.digests.is_empty()
     and any Source.ask(_, _, _, _) returned given { given.edition != had.layout.edition }

@@ -1608,3 +1608,37 @@ test "notes near the end of a revised worksheet cost no minute, though revisions
     expect take_requests() == "sheet 1, sheet 0"
   })
 }
+
+test "a revised worksheet starts again as without the option, unless it's also listed as a lesson"
+    with scenarios {
+  set_time_limit(120s)
+  with_tool(() => {
+    Publisher.publish("sheet", 12_288)
+    role = each("worksheet", "lesson too", "studied lesson too")
+    if role != "worksheet" {
+      lesson = `{"file": "sheet", "seconds": 1}, {"file": "one"`
+      write_file("course", course_list.replace(`{"file": "one"`, lesson))
+    }
+
+    if role == "studied lesson too" { expect bookmark_at("sheet end").exit_code == 0 }
+    if each(false, true) {
+      _ = fetch_pieces(each(1, 2))
+    } else {
+      expect run_fetch().exit_code == 0
+      kind = each(CopyKind.changed_early, CopyKind.changed_late, CopyKind.cut_short)
+      write_file("home/finished/sheet", kind.of(Publisher.current("sheet")))
+    }
+
+    stored = status().stdout.lines()[0].cut(':').1
+    Publisher.publish("sheet", each(12_288, 20_000, 10, 0))
+    fetched = run_fetch(ignoring)
+    if role == "worksheet" {
+      expect fetched.exit_code == 0
+      expect fetched.stderr.ends_with("\"sheet\": revised, so it starts again\n")
+      expect_whole_course()
+    } else {
+      expect fetched.exit_code == 1 and fetched.stderr.ends_with(kept_message("sheet"))
+      expect status().stdout.lines()[0].cut(':').1 == stored
+    }
+  })
+}
