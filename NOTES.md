@@ -1,12 +1,7 @@
 # Notes
 
 ## Open questions
-- **With `--ignore-revisions`, what becomes of an unfinished file that's been revised?** The source
-  only has the new revision, so the file can't go on (rule 2) or start again (rule 12). For now it
-  keeps its pieces and is left for another time: the rest go on, and the fetch exits with 1.
-- **Is a file with no stored piece "started"?** A worksheet that I've written all over has none, for
-  one. For now it isn't, so `--ignore-revisions` fetches it as the source has it now. That loses
-  nothing, and leaving it would hold up its lesson and all those after it.
+None.
 
 ## Rules that must always hold
 1. A range is recorded as present only after its bytes are on disk.
@@ -27,8 +22,8 @@
     never changes or moves one.
 11. A bookmark that was set survives a kill or a power cut. If setting it is cut short, or two are
     set at once, I have one whole bookmark or the other.
-12. With `--ignore-revisions`, a revision never costs me a stored piece, lowers my ready minutes or
-    moves a finished file, and no finished file is checked for one.
+12. With `--ignore-revisions`, a revision never lowers my ready minutes, moves a finished file or
+    costs a lesson a stored piece, and no finished file is checked for one.
 13. That option lasts for one fetch. Without it, every request and every answer is as though there
     were no such option.
 14. A whole answer from a source that exits with 0 in time is never taken for a tunnel.
@@ -68,11 +63,15 @@
   after each piece. An unfinished one is always checked with each of its pieces. A new size counts
   as a new revision.
 - A lesson stops counting as soon as its revision is taken, though the old copy is in set-aside/.
-- With `--ignore-revisions`, an unfinished file that's been revised costs one request in each fetch.
-  Its answer renews the patience, and counts as a piece for the files that are passed over.
-- With `--ignore-revisions`, a finished file that I've changed is still set aside. If it's been
-  revised too, its intact pieces are kept in partial/, like those of any unfinished file. A file
-  in finished/ that doesn't count, since no record vouches for it, is set aside as usual too.
+- With `--ignore-revisions`, an unfinished lesson that's been revised keeps its pieces and is left
+  for another time, even if it's studied and only needed as a worksheet. It costs one request in
+  each fetch, whose answer renews the patience and counts as a piece for the passed-over files.
+- With `--ignore-revisions`, a file with no stored piece isn't started, so it's fetched as the source
+  has it now, with no word of a revision.
+- With `--ignore-revisions`, a finished file that I've changed is still set aside, and is then
+  unfinished. If it's been revised too, a lesson keeps its intact pieces in partial/, and a worksheet
+  starts again. A file in finished/ that doesn't count, since no record vouches for it, is dealt
+  with as usual too.
 - A file is set aside under the first number that's free, or is a folder without that name in it. A
   number that's taken by anything else, even by a symbolic link, is skipped and left as it is.
 - A file that the source lacks, or that's revised three times in one fetch, is left for another

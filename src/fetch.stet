@@ -55,6 +55,9 @@ type Fetcher {
     if @agenda.has_check(name) or @refusals.files.has(name) { @left.course.names(name) }
   }
 
+  // What's left is a part of the course.
+  claim every lesson in @left.course.lessons { @job.course.has_lesson(lesson.file) }
+
   // While revisions are ignored, no file is waiting for a check.
   claim every name: FileName { not (@job.ignores_revisions and @agenda.has_check(name)) }
 
@@ -341,12 +344,14 @@ fn Fetcher.attempt(edit self, step: Step) -> source.Failure? {
   proved require if step is :piece(name) { not @stock.is_complete(name) }
   proved require if @job.ignores_revisions { step is :piece(_) }
 
-  // While revisions are ignored, no answer costs a stored piece or a ready minute.
-  claim if old @job.ignores_revisions { @stock.keeps_all_of(old @stock) }
+  // While revisions are ignored, no answer costs a lesson's piece, a whole file or a ready minute.
+  claim if old @job.ignores_revisions { @stock.keeps_all_of(old @stock, @job.course) }
   claim if old @job.ignores_revisions {
     @stock.ready_minutes(@left) >= (old @stock).ready_minutes(old @left)
   } by {
-    if @job.ignores_revisions { study.kept_pieces_keep_minutes(old @stock, @stock, @left) }
+    if @job.ignores_revisions {
+      study.kept_pieces_keep_minutes(old @stock, @stock, @job.course, @left)
+    }
   }
 
   // An answer that's ignored moves no file and starts none again, and its file is left.
@@ -433,13 +438,14 @@ fn Fetcher.attempt(edit self, step: Step) -> source.Failure? {
   none
 }
 
-// The source only has this revision, so a file that keeps another can't go on. One with no pieces
-// has nothing to keep, and is like a file that isn't started.
+// The source only has this revision, so a lesson that keeps another can't go on. One with no pieces
+// isn't started, and part of a worksheet is no use, so they have nothing to keep.
 fn Fetcher.keeps_other_revision(self, name: Str, edition: Edition) -> Bool {
   @job.ignores_revisions
     and @stock.files.get(name) is some(stored)
     and stored.layout.edition != edition
     and not stored.digests.is_empty()
+    and @job.course.lessons.any(lesson => lesson.file == name)
 }
 
 // Starts the file afresh, unless what's stored is of this revision.
@@ -468,7 +474,10 @@ fn Fetcher.follow(edit self, name: Str, edition: Edition) {
 
   if @stock.files.get(name) is some(stored) {
     if stored.layout.edition == edition { return }
-    if not @job.ignores_revisions { Log.line("{name}: revised, so it starts again") }
+    if not (@job.ignores_revisions and stored.digests.is_empty()) {
+      Log.line("{name}: revised, so it starts again")
+    }
+
     @restarts.increment(name)
   }
 

@@ -1,6 +1,6 @@
 // How much uninterrupted study the stored pieces allow.
 import ./bookmark { Remainder }
-import ./course { FileName, Lesson }
+import ./course { Course, FileName, Lesson }
 import ./inventory { Inventory }
 
 // What's stored of each file, by its name. A file that hasn't been started has no entry.
@@ -131,28 +131,30 @@ pub proof fn studied_files_are_ignored(one: Stock, other: Stock, left: Remainder
   prove if theirs.size < lessons.size { not other.can_reach(lessons, theirs.size) }
 }
 
-// Each file that had a piece or was complete is of the same revision, and still has its pieces.
-pub spec fn Stock.keeps_all_of(self, earlier: Stock) -> Bool {
+// Each lesson that had a piece, and each file that was complete, is of the same revision and still
+// has its pieces.
+pub spec fn Stock.keeps_all_of(self, earlier: Stock, course: Course) -> Bool {
   every file, had in earlier.files {
-    (had.digests.is_empty() and not earlier.has_every_byte(file))
+    ((had.digests.is_empty() or not course.has_lesson(file)) and not earlier.has_every_byte(file))
       or (@files.get(file) is some(stored)
         and stored.layout == had.layout
         and every index, _ in had.digests { stored.digests.has(index) })
   }
 }
 
-// A file's unbroken beginning is no shorter while it keeps its pieces.
-proof fn beginning_is_kept(earlier: Stock, later: Stock, file: Str) {
-  require later.keeps_all_of(earlier)
+// A lesson's or a whole file's unbroken beginning is no shorter while it keeps its pieces.
+proof fn beginning_is_kept(earlier: Stock, later: Stock, course: Course, file: Str) {
+  require later.keeps_all_of(earlier, course)
   claim if earlier.files.get(file) is some(had) {
-    (had.unbroken_bytes() == 0 and not earlier.has_every_byte(file))
+    ((had.unbroken_bytes() == 0 or not course.has_lesson(file))
+        and not earlier.has_every_byte(file))
       or (later.files.get(file) is some(stored)
         and stored.layout == had.layout
         and stored.unbroken_bytes() >= had.unbroken_bytes())
   }
 
   if earlier.files.get(file) is some(had) {
-    if had.first_gap > 0 {
+    if had.first_gap > 0 and (course.has_lesson(file) or earlier.has_every_byte(file)) {
       prove had.digests.has(0)
       prove not had.digests.is_empty()
       if later.files.get(file) is some(stored) {
@@ -163,22 +165,28 @@ proof fn beginning_is_kept(earlier: Stock, later: Stock, file: Str) {
   }
 }
 
-// No minute is lost while no piece is.
-pub proof fn kept_pieces_keep_minutes(earlier: Stock, later: Stock, left: Remainder) {
-  require later.keeps_all_of(earlier)
+// No minute is lost with part of a worksheet.
+pub proof fn kept_pieces_keep_minutes(
+  earlier: Stock,
+  later: Stock,
+  course: Course,
+  left: Remainder,
+) {
+  require later.keeps_all_of(earlier, course)
+  require every lesson in left.course.lessons { course.has_lesson(lesson.file) }
   claim later.ready_minutes(left) >= earlier.ready_minutes(left)
 
   spec lessons = left.course.lessons
   prove every file: Text {
     if earlier.has_every_byte(file) { later.has_every_byte(file) }
   } by {
-    beginning_is_kept(earlier, later, file)
+    beginning_is_kept(earlier, later, course, file)
   }
 
   prove every lesson in lessons {
     later.unbroken_share(lesson) >= earlier.unbroken_share(lesson)
   } by {
-    beginning_is_kept(earlier, later, lesson.file)
+    beginning_is_kept(earlier, later, course, lesson.file)
   }
 
   prove every position in 0..lessons.size {
