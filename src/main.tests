@@ -1642,3 +1642,20 @@ test "a revised worksheet starts again as without the option, unless it's also l
     }
   })
 }
+
+test "a file of mine in records/ is set aside, and status leaves it alone" with scenarios {
+  with_tool(() => {
+    write_file("home/records/one", "my own recording\n")
+    expect status().stdout.contains("one: not started")
+    expect read_file("home/records/one") == "my own recording\n"
+
+    fetched = run_fetch()
+    expect read_file("home/set-aside/1/one") == "my own recording\n"
+    expect fetched == CommandResult {
+      stdout: totals([0, 3, 6, 10, 14, 15]),
+      stderr: "\"one\": what was in records/ isn't a record, and is now in set-aside/1\n",
+    }
+
+    expect_whole_course()
+  })
+}
