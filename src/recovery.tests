@@ -255,3 +255,22 @@ test "a copy that's put back is on disk before the partial file is removed" {
   Disk.restart(each(0..10))
   expect io.read("home/finished/a") == contents(size) and not io.exists("home/partial/a")
 }
+
+test "a file of mine that takes a record's place while its pieces are read is set aside" {
+  _ = fill([0, 1, 2])
+  home().finish("a")
+  rot("home/finished/a")
+  found = survey.survey(home(), "a", true) else panic("nothing is known")
+  is_link = each(false, true)
+  io.save(if is_link { "home/records/mine" } else { "home/records/a" }, "my recording")
+  if is_link {
+    io.remove("home/records/a")
+    file_details.make_symlink("mine", "home/records/a")
+  }
+
+  filling.correct_record(home(), "a", found)
+  expect io.stat_no_follow("home/set-aside/1/a")?.kind == if is_link { :link } else { :file }
+  expect io.read_text(if is_link { "home/records/mine" } else { "home/set-aside/1/a" })
+    == "my recording"
+  expect recovered_pieces() == [0, 2]
+}
