@@ -27,6 +27,7 @@ None.
 13. That option lasts for one fetch. Without it, every request and every answer is as though there
     were no such option.
 14. A whole answer from a source that exits with 0 in time is never taken for a tunnel.
+15. A fetch never destroys a file of mine in finished/ or records/.
 
 ## Other rules
 - Counting stops at the first gap: a later lesson doesn't count while an earlier one is unfinished.
@@ -72,6 +73,10 @@ None.
   unfinished. If it's been revised too, a lesson keeps its intact pieces in partial/, and a worksheet
   starts again. A file in finished/ that doesn't count, since no record vouches for it, is dealt
   with as usual too.
+- A file in records/ reads as a record if its first line is intact. Anything else that a fetch has to
+  replace there is set aside, even an empty file or a symbolic link, after any finished file of that
+  name. If I put it there while a fetch is filling that file, the fetch stops with exit code 3, and
+  the next one sets it aside and starts the file from nothing.
 - A file is set aside under the first number that's free, or is a folder without that name in it. A
   number that's taken by anything else, even by a symbolic link, is skipped and left as it is.
 - A file that the source lacks, or that's revised three times in one fetch, is left for another

@@ -41,6 +41,7 @@ pub fn Filling.begin(shelf: Shelf, name: Str, layout: Layout) -> Filling {
 
   // A copy that was put beside a partial file may be of this revision, so `finish` judges it.
   if not io.exists(shelf.partial(name)) { shelf.set_aside(name) }
+  shelf.spare_non_record(name)
   io.remove(shelf.record(name))
   io.remove(shelf.partial(name))
   io.create_new(shelf.partial(name), replacing: none).resize(layout.edition.size)
@@ -96,6 +97,7 @@ pub fn renew_record(
   io.sync_parent(path)
   stamp = surveyed else Stamp.of(file.stat())
   var encoder = Encoder()
+  shelf.spare_non_record(name)
   io.save(shelf.record(name), encoder.summary(inventory, stamp))
   (encoder, stamp)
 }
@@ -169,6 +171,9 @@ pub fn Filling.store(edit self, answer: Answer) -> Mark? {
 
   // Our next stamp would hide what someone else has written.
   if Stamp.of(file.stat()) != @stamp { fail file.error(:changed) }
+
+  // The learner may have put a file in the record's place.
+  if not record.is_record(log) { fail log.error(:changed) }
 
   // This line needs no sync: if it's lost, the piece is just fetched again.
   mark = Mark { index, digest: digest_of(answer.bytes) }

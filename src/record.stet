@@ -3,6 +3,7 @@
 // Each line is a checksum, a space and an entry in JSON. The checksum covers all the entries so
 // far, so reading stops at whatever a power cut leaves: half a line, zeros or an older log's lines.
 import crc
+import io
 import json { Json }
 import system { FileTime, Stat }
 import ./inventory { Digest, Inventory, Layout }
@@ -65,6 +66,12 @@ pub fn decode(log: [u8]) -> Record? {
   }
 
   record
+}
+
+// Whether the file reads as a record at all, which its first line decides.
+pub fn is_record(file: io.File) -> Bool {
+  var reader = file.reader()
+  reader.read_until('\n') is some(line) and decode(line) is not none
 }
 
 fn read_line(line: [u8], edit checksum: u32) -> Entry? {

@@ -3,9 +3,10 @@
 //     partial/NAME      a sparse file that's being filled
 //     finished/NAME     a whole file, which is never written again
 //     records/NAME      which of its pieces are stored
-//     set-aside/N/NAME  a file that was finished once, and has been replaced
+//     set-aside/N/NAME  a file that was in the way, in finished/ or records/
 //     bookmark          the learner's place in the course
 import io
+import ./record
 
 pub data Shelf { folder: Path }
 
@@ -34,17 +35,20 @@ pub spec fn Shelf.is_working_file(self, path: Path) -> Bool {
   path == @scratch() or any name: Text { path == @partial(name) or path == @record(name) }
 }
 
-// A file keeps its name, and goes from partial/ to finished/, or from there to set-aside/.
+// A file keeps its name, and goes from partial/ to finished/, or from there or records/ to
+// set-aside/.
 pub spec fn Shelf.is_onward_move(self, from: Path, to: Path) -> Bool {
   any name: Text {
     (from == @partial(name) and to == @finished(name))
-      or (from == @finished(name) and any number: Int { to == @aside(number, name) })
+      or ((from == @finished(name) or from == @record(name))
+        and any number: Int { to == @aside(number, name) })
   }
 }
 
 // An onward move of this file, and of no other.
 pub spec fn Shelf.is_move_of(self, name: Str, from: Path, to: Path) -> Bool {
-  @is_onward_move(from, to) and (from == @partial(name) or from == @finished(name))
+  @is_onward_move(from, to)
+    and (from == @partial(name) or from == @finished(name) or from == @record(name))
 }
 
 // Makes the folders, and keeps other fetches out until the lock is dropped or the process ends.
@@ -74,11 +78,26 @@ fn Shelf.sync_moves(self) {
 pub fn Shelf.set_aside(self, name: Str) {
   if not io.exists(@finished(name)) { return }
 
+  number = @move_aside(@finished(name), name)
+  Log.line("{name}: the earlier copy is now in set-aside/{number}")
+}
+
+// Moves what has a record's name out of the way, unless it's a record. It may be the learner's.
+pub fn Shelf.spare_non_record(self, name: Str) {
+  stat = io.stat_no_follow(@record(name)) else return
+  if stat.kind is :file and record.is_record(io.open(@record(name))) { return }
+
+  number = @move_aside(@record(name), name)
+  Log.line("{name}: what was in records/ isn't a record, and is now in set-aside/{number}")
+}
+
+// Returns the number that it went to.
+fn Shelf.move_aside(self, path: Path, name: Str) -> Int {
   var number = 1
   while not @has_room_aside(number, name) { number += 1 }
   io.make_folders("{@folder}/set-aside/{number}")
-  io.rename_new(@finished(name), @aside(number, name))
-  Log.line("{name}: the earlier copy is now in set-aside/{number}")
+  io.rename_new(path, @aside(number, name))
+  number
 }
 
 // Anything but a folder is the learner's, even a link to one.
