@@ -1,4 +1,5 @@
 // These tests run the real main on a simulated machine.
+import file_details
 import sim
 import tasks
 import server/scenarios {
@@ -1727,5 +1728,39 @@ test "a file that I put in records/ or finished/ during any request is kept unch
     expect run_fetch().exit_code == 0
     expect places_of("my recording").size == 1
     expect_whole_course()
+  })
+}
+
+// Renames partial/one to one.mp3, as for a player, and leaves a link in its place.
+fn link_partial(target: Path = "one.mp3") {
+  main_host().run_function(() => {
+    io.rename("home/partial/one", "home/partial/one.mp3")
+    file_details.make_symlink(target, "home/partial/one")
+  })
+}
+
+fn is_link(path: Path) -> Bool {
+  main_host().run_function(() => io.stat_no_follow(path)?.kind == :link)
+}
+
+const link_message = "lessons: \"home/partial/one\": it's a symbolic link, which isn't followed\n"
+
+test "a link in place of a partial file stops a fetch and the status" with scenarios {
+  with_tool(() => {
+    fetched = if each(false, true) {
+      _ = fetch_pieces(2)
+      link_partial()
+      run_fetch()
+    } else {
+      fetching = fetch_until_request(3)
+      link_partial()
+      exit_code = fetching.wait_for_exit(1m) else panic("it's still running")
+      CommandResult { exit_code, stdout: fetching.stdout(), stderr: fetching.stderr() }
+    }
+
+    expect fetched.exit_code == 3 and fetched.stderr == link_message
+    expect last_minutes(fetched.stdout) <= 3
+    expect status() == CommandResult { exit_code: 3, stderr: link_message }
+    expect is_link("home/partial/one") and not is_link("home/finished/one")
   })
 }
