@@ -1764,3 +1764,86 @@ test "a link in place of a partial file stops a fetch and the status" with scena
     expect is_link("home/partial/one") and not is_link("home/finished/one")
   })
 }
+
+// The link leads to its file, nowhere, out of partial/ or to itself.
+fn link_partial_somewhere() {
+  targets: List<Path> = ["one.mp3", "gone", "../finished/sheet", "one"]
+  link_partial(targets[each(0..targets.size)])
+}
+
+test "wherever a link leads, every command stops and leaves it, unless its file is behind me"
+    with scenarios {
+  set_time_limit(120s)
+  with_tool(() => {
+    _ = fetch_pieces(each(2, 4))
+    if read_file_bytes("home/partial/one") is none { write_file("home/partial/one", "a backup") }
+    target = contents_of("partial/one")
+    link_partial_somewhere()
+    for command in [
+      fetch_command,
+      "{fetch_command} --recheck {ignoring}",
+      "status course home",
+      "bookmark course home one 0:01",
+    ] {
+      expect run_command(command) == CommandResult { exit_code: 3, stderr: link_message }
+    }
+
+    expect bookmark_at("one end") == CommandResult { stdout: totals([0]) }
+    expect run_fetch() == CommandResult { stdout: totals([0, 4, 5]) }
+    expect is_link("home/partial/one") and contents_of("partial/one.mp3") == target
+  })
+}
+
+test "a link that appears during a request is left as it is, whatever the answer" with scenarios {
+  set_time_limit(120s)
+  with_tool(() => {
+    request = each(3, 4)
+    match each("nothing", "revision", "copy") {
+      "revision" => Publisher.revise_after(request - 1, "one", 12_288)
+      "copy" => {
+        _ = fetch_pieces(2)
+        write_file("home/finished/one", Publisher.current("one"))
+      }
+      else => {}
+    }
+
+    finished = read_file_bytes("home/finished/one")
+    fetching = fetch_until_request(if finished is none { request } else { 2 * request - 5 })
+    target = contents_of("partial/one")
+    link_partial_somewhere()
+    is_behind = each(false, true)
+    if is_behind { expect bookmark_at("one end").exit_code == 0 }
+
+    expect fetching.wait_for_exit(1m) == if is_behind { 0 } else { 3 }
+    expect fetching.stderr() == if is_behind { "" } else { link_message }
+    expect is_link("home/partial/one") and contents_of("partial/one.mp3") == target
+    expect read_file_bytes("home/finished/one") == finished and not is_link("home/finished/one")
+  })
+}
+
+test "at whatever moment a link appears, its lesson isn't called ready" with scenarios {
+  set_time_limit(120s)
+  with_tool(() => {
+    _ = fetch_pieces(3)
+    operation = each(1..=300)
+    (fetched, is_linked) = sim.pause_at_file_operation(
+      operation,
+      1m,
+      () => run_fetch(),
+      _ => {
+        is_partial = read_file_bytes("home/partial/one") is not none
+        if is_partial { link_partial() }
+        is_partial
+      },
+    )
+
+    if operation == 300 { expect is_linked is none }  // So no operation was left out.
+    if is_linked != true { return }
+    expect fetched.exit_code == 3 and last_minutes(fetched.stdout) <= 6
+
+    // No look can see a link that comes in the instant of the move itself.
+    place = if is_link("home/partial/one") { "partial" } else { "finished" }
+    expect is_link("home/{place}/one") and fetched.stderr == link_message.replace("partial", place)
+    expect contents_of("partial/one.mp3").starts_with(Publisher.current("one")[..8192])
+  })
+}

@@ -274,3 +274,26 @@ test "a file of mine that takes a record's place while its pieces are read is se
     == "my recording"
   expect recovered_pieces() == [0, 2]
 }
+
+test "a link that appears while pieces are read is neither followed nor replaced" {
+  stored: List<Int> = each([0], [0, 2], [0, 1, 2])
+  if stored.has(1) { _ = fill(stored) } else { fail_a_sync(stored) }
+  if stored.has(1) and each(false, true) { io.save("home/finished/a", contents(size)) }
+  found = survey.survey(home(), "a", true) else panic("nothing is known")
+  io.rename("home/partial/a", "home/partial/a.mp3")
+  file_details.make_symlink("a.mp3", "home/partial/a")
+  target = io.read("home/partial/a.mp3")
+
+  if found.place is :finished {
+    expect filling.keep_finished(home(), "a", found) fails io.Error { reason: :link, .. }
+  } else if found.inventory.is_complete() {
+    expect home().finish("a") fails io.Error { reason: :link, .. }
+  } else if each(false, true) {
+    expect keep_only_inventory(home(), "a", found) fails io.Error { reason: :link, .. }
+  } else {
+    expect copy_pieces(home(), "a", found) fails io.Error { reason: :link, .. }
+  }
+
+  expect io.stat_no_follow("home/partial/a")?.kind == :link
+  expect io.read("home/partial/a.mp3") == target
+}
