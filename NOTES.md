@@ -105,6 +105,11 @@ None.
   counts.
 - A symbolic link that leads out of partial/, finished/ or records/ isn't followed. In place of a
   file that isn't behind me, it stops any command with exit code 3.
+- So does any symbolic link in partial/ whose file has a record, wherever it leads. The link and its
+  target stay, and `bookmark` still saves my place. With no record the file isn't started, and a
+  fetch replaces the link as it would anything else there.
+- A running fetch looks for such a link before it writes, moves or removes that file. One that comes
+  in the instant after the look is moved or removed in the file's place, but is never called ready.
 - If the record wholly vouches for a finished file that also has a copy in partial/, the finished
   one counts, and a fetch deletes the other.
 - A finished copy beside a partial file is judged once that file is complete, even if it's revised

@@ -9,7 +9,7 @@ import ./filling { Filling }
 import ./inventory { Edition, Inventory, Layout, PieceSize, Range }
 import ./recovery
 import ./refusals { Refusals, retry_pause }
-import ./shelf { Shelf }
+import ./shelf { Shelf, refuse_link }
 import ./source { Source }
 import ./status
 import ./study { Stock }
@@ -161,9 +161,9 @@ fn Fetcher.move_to(edit self, saved: Saved) {
 }
 
 // Work on a file has failed. That stops the fetch, unless the learner may have moved past the file
-// and then deleted it or written in it. If it's needed after all, it will be looked over.
+// and then deleted, changed or replaced it. If it's needed after all, it will be looked over.
 fn Fetcher.forgive(edit self, name: Str, error: io.Error) {
-  if error.reason is not :missing | :changed or @followed == bookmark.read(@job.shelf) {
+  if error.reason is not :missing | :changed | :link or @followed == bookmark.read(@job.shelf) {
     fail error
   }
 
@@ -474,6 +474,7 @@ fn Fetcher.follow(edit self, name: Str, edition: Edition) {
 
   if @stock.files.get(name) is some(stored) {
     if stored.layout.edition == edition { return }
+    refuse_link(@job.shelf.partial(name))
     if not (@job.ignores_revisions and stored.digests.is_empty()) {
       Log.line("{name}: revised, so it starts again")
     }

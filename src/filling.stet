@@ -2,7 +2,7 @@
 import io
 import ./inventory { Inventory, Layout, digest_of }
 import ./record { Encoder, Mark, Stamp }
-import ./shelf { Shelf }
+import ./shelf { Shelf, refuse_link }
 import ./source { Answer }
 import ./survey { Place, Survey }
 
@@ -166,6 +166,7 @@ pub fn Filling.store(edit self, answer: Answer) -> Mark? {
   range = @layout.range_of(index)
   if range.start != answer.start or range.size() != answer.bytes.size { return none }
 
+  refuse_link(@shelf.partial(@name))
   file = io.open_to_write(@shelf.partial(@name), create: false)
   log = io.open_to_write(@shelf.record(@name), create: false)
 
@@ -220,7 +221,10 @@ pub fn keep_finished(shelf: Shelf, name: Str, found: Survey) {
     _ = renew_record(shelf, name, shelf.finished(name), found.inventory, found.stamp)
   }
 
-  if has_partial { io.remove(shelf.partial(name)) }
+  if has_partial {
+    refuse_link(shelf.partial(name))
+    io.remove(shelf.partial(name))
+  }
 }
 
 // Reads a file back. Its stamp isn't enough, since that misses what someone else writes while we

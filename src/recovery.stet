@@ -8,7 +8,7 @@ import io
 import ./filling { Filling }
 import ./inventory { Digest, Inventory, Layout, digest_of }
 import ./record { Mark, Stamp }
-import ./shelf { Shelf }
+import ./shelf { Shelf, refuse_link }
 import ./source { Answer }
 import ./survey { Survey, read_piece, was_surveyed }
 
@@ -70,6 +70,8 @@ fn read_doubtful(found: Survey) -> Answer? {
 
 // Leaves a file in partial/ that has the inventory's pieces, and holes everywhere else.
 fn keep_only_inventory(shelf: Shelf, name: Str, found: Survey) {
+  refuse_link(shelf.partial(name))
+
   // Our next stamp would hide what someone else wrote while the pieces were read.
   if found.place is :partial
       and io.stat(shelf.partial(name)).map(stat => Stamp.of(stat)) != found.stamp {
@@ -132,6 +134,7 @@ fn copy_pieces(shelf: Shelf, name: Str, found: Survey) {
 
   fresh.sync()
   fresh.close()
+  refuse_link(shelf.partial(name))
   io.rename(shelf.scratch(), shelf.partial(name))
 }
 

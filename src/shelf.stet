@@ -106,15 +106,22 @@ fn Shelf.has_room_aside(self, number: Int, name: Str) -> Bool {
   taken.kind is :folder and not io.exists(@aside(number, name))
 }
 
-// The learner may put a copy in finished/ at any moment, even between these two steps.
+// A link that stays in its folder would be followed by a read or a write, and yet be moved or
+// removed by itself.
+pub fn refuse_link(path: Path) {
+  if io.stat_no_follow(path)?.kind == :link { fail io.error(path, :link) }
+}
+
+// The learner may put a copy in finished/, or a link in partial/, between any two of these steps.
 pub fn Shelf.finish(self, name: Str) {
   loop {
     @set_aside(name)
+    refuse_link(@partial(name))
     io.rename_new(@partial(name), @finished(name)) catch io.Error { reason: :exists, .. } {
       continue
     }
 
-    return
+    return refuse_link(@finished(name))
   }
 }
 

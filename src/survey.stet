@@ -2,7 +2,7 @@
 import io
 import ./inventory { Digest, Inventory, Layout, digest_of }
 import ./record { Mark, Record, Stamp }
-import ./shelf { Shelf }
+import ./shelf { Shelf, refuse_link }
 
 pub type Place = partial | finished
 
@@ -53,6 +53,7 @@ pub fn survey(shelf: Shelf, name: Str, rereads: Bool) -> Survey? {
 
   log = io.read(shelf.record(name)) catch io.Error { reason: :missing, .. } { return none }
   recorded = try record.decode(log)
+  refuse_link(shelf.partial(name))
 
   // This looks in the order that a file moves, so that it finds one that a fetch is finishing.
   partial = open_if_there(shelf.partial(name))
