@@ -67,16 +67,16 @@ None.
 - With `--ignore-revisions`, an unfinished lesson that's been revised keeps its pieces and is left
   for another time, even if it's studied and only needed as a worksheet. It costs one request in
   each fetch, whose answer renews the patience and counts as a piece for the passed-over files.
-- With `--ignore-revisions`, a file with no stored piece isn't started, so it's fetched as the source
-  has it now, with no word of a revision.
+- With `--ignore-revisions`, a file with no stored piece isn't started, so it's fetched as the
+  source has it now, with no word of a revision.
 - With `--ignore-revisions`, a finished file that I've changed is still set aside, and is then
-  unfinished. If it's been revised too, a lesson keeps its intact pieces in partial/, and a worksheet
-  starts again. A file in finished/ that doesn't count, since no record vouches for it, is dealt
-  with as usual too.
-- A file in records/ reads as a record if its first line is intact. Anything else that a fetch has to
-  replace there is set aside, even an empty file or a symbolic link, after any finished file of that
-  name. If I put it there while a fetch is filling that file, the fetch stops with exit code 3, and
-  the next one sets it aside and starts the file from nothing.
+  unfinished. If it's been revised too, a lesson keeps its intact pieces in partial/, and a
+  worksheet starts again. A file in finished/ that doesn't count, since no record vouches for it, is
+  dealt with as usual too.
+- A file in records/ reads as a record if its first line is intact. Anything else that a fetch has
+  to replace there is set aside, even an empty file or a symbolic link. If I put it there while a
+  fetch is filling that file, the fetch stops with exit code 3, and the next one sets it aside and
+  starts the file from nothing.
 - A file is set aside under the first number that's free, or is a folder without that name in it. A
   number that's taken by anything else, even by a symbolic link, is skipped and left as it is.
 - A file that the source lacks, or that's revised three times in one fetch, is left for another
