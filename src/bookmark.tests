@@ -1,6 +1,7 @@
 import file_details
 import system { FakeDisk }
 import ./course { Lesson }
+import ./fixtures { home }
 
 with Fs, Disk, FileInfo, FileControl = FakeDisk.new()
 
@@ -52,8 +53,6 @@ test "any other time is refused" {
   time = each(wrong_times)
   expect Bookmark(abc, "b", time) fails :no_such_time(_, 600)
 }
-
-fn home() -> Shelf { Shelf { folder: "home" } }
 
 const halfway = Bookmark { lesson: "b", seconds: 150 }
 

@@ -1,20 +1,10 @@
 import file_details
 import system { FakeDisk }
 import tasks
-import ./samples { contents, layout_of, piece_of, piece_size }
+import ./fixtures { fill, fill_and_finish, home, rot, size }
+import ./samples { contents, piece_of, piece_size }
 
 with Fs, Disk, FileInfo, FileControl = FakeDisk.new()
-
-const size = 10_000
-
-fn home() -> Shelf { Shelf { folder: "home" } }
-
-fn fill(pieces: [Int]) -> Filling {
-  _ = home().take_over()
-  var begun = Filling.begin(home(), "a", layout_of(size))
-  for index in pieces { _ = begun.store(piece_of(size, index)) }
-  begun
-}
 
 fn recovered_pieces(rereads: Bool = false) -> List<Int> {
   (recover(home(), "a", rereads) else panic("nothing is known")).inventory.digests.keys().sorted()
@@ -61,8 +51,7 @@ test "a power cut during recovery loses no stored piece" {
 }
 
 test "whenever the power fails, a mended copy has the pieces that it was given" {
-  _ = fill([0, 1, 2])
-  home().finish("a")
+  fill_and_finish()
   _ = tasks.sleep(1s)
   io.open_to_write("home/finished/a").write_at(5000, "my notes")
   io.sync("home/finished/a")
@@ -76,8 +65,7 @@ test "whenever the power fails, a mended copy has the pieces that it was given" 
 }
 
 test "a mended copy has its full size, even without its last piece" {
-  _ = fill([0, 1, 2])
-  home().finish("a")
+  fill_and_finish()
   io.open_to_write("home/finished/a").resize(9000)
   expect recovered_pieces() == [0, 1]
   expect io.read("home/partial/a") == with_holes([0, 1])
@@ -99,8 +87,7 @@ test "a piece that changes after its recheck isn't copied" {
 }
 
 test "a finished file that was changed is set aside, and its good pieces are used again" {
-  _ = fill([0, 1, 2])
-  home().finish("a")
+  fill_and_finish()
   io.open_to_write("home/finished/a").write_at(5000, "my notes")
   changed = io.read("home/finished/a")
   expect recovered_pieces(rereads: true) == [0, 2]
@@ -109,8 +96,7 @@ test "a finished file that was changed is set aside, and its good pieces are use
 }
 
 test "a finished file that was only added to stays, and isn't read again" {
-  _ = fill([0, 1, 2])
-  home().finish("a")
+  fill_and_finish()
   io.open_to_write("home/finished/a").add("my notes")
   expect recovered_pieces() == [0, 1, 2]
   expect io.read("home/finished/a").ends_with("my notes")
@@ -118,8 +104,7 @@ test "a finished file that was only added to stays, and isn't read again" {
 }
 
 test "an intact finished file stays and counts, whatever partial/ has under its name" {
-  _ = fill([0, 1, 2])
-  home().finish("a")
+  fill_and_finish()
   if each(false, true) { io.open_to_write("home/finished/a").add("my notes") }
   finished = io.read("home/finished/a")
   match each(0..5) {
@@ -201,16 +186,8 @@ test "a change that's made while a partial file is rechecked stops the recovery"
   expect keep_only_inventory(home(), "a", found) fails io.Error { reason: :changed, .. }
 }
 
-// Damages piece 1, and leaves the file's size and time alone.
-fn rot(path: Path) {
-  modified = io.stat(path)?.modified else panic("no file")
-  io.open_to_write(path).write_at(5000, [0])
-  file_details.set_times(path, modified, modified)
-}
-
 test "damage that a recheck found isn't forgotten when there's no room to mend it" {
-  _ = fill([0, 1, 2])
-  home().finish("a")
+  fill_and_finish()
   rot("home/finished/a")
   Fs.free_bytes = 2000
   expect recover(home(), "a", true) fails io.Error { reason: :full, .. }
@@ -219,8 +196,7 @@ test "damage that a recheck found isn't forgotten when there's no room to mend i
 }
 
 test "a copy that fills the disk doesn't leave it full" {
-  _ = fill([0, 1, 2])
-  home().finish("a")
+  fill_and_finish()
   rot("home/finished/a")
   Fs.free_bytes = 2000
   expect recover(home(), "a", true) fails io.Error { reason: :full, .. }
@@ -228,8 +204,7 @@ test "a copy that fills the disk doesn't leave it full" {
 }
 
 test "wherever a mending stops, nothing of it outlasts its failure or the next fetch's start" {
-  _ = fill([0, 1, 2])
-  home().finish("a")
+  fill_and_finish()
   rot("home/finished/a")
   changes = each(0..=50)
   is_killed = each(false, true)
@@ -257,8 +232,7 @@ test "a copy that's put back is on disk before the partial file is removed" {
 }
 
 test "a file of mine that takes a record's place while its pieces are read is set aside" {
-  _ = fill([0, 1, 2])
-  home().finish("a")
+  fill_and_finish()
   rot("home/finished/a")
   found = survey.survey(home(), "a", true) else panic("nothing is known")
   is_link = each(false, true)

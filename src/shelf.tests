@@ -1,10 +1,9 @@
 import file_details
 import system { FakeDisk }
 import ./course { FileName }
+import ./fixtures { home }
 
 with Fs, Disk, FileInfo, FileControl = FakeDisk.new()
-
-fn home() -> Shelf { Shelf { folder: "home" } }
 
 // The claims take for granted that these paths are different files.
 test "writing the working files leaves the learner's alone" (name: FileName, other: FileName) {

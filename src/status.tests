@@ -2,32 +2,26 @@ import io
 import system { FakeDisk }
 import ./bookmark { Bookmark }
 import ./course { Lesson }
-import ./filling { Filling }
-import ./samples { layout_of, piece_of }
+import ./fixtures { fill, fill_and_finish, home }
 
 with Fs, Disk, FileInfo, FileControl = FakeDisk.new()
 
-fn partly_fetched() -> Shelf {
-  home = Shelf { folder: "home" }
-  _ = home.take_over()
-  files: List<(Text, List<Int>)> = [("a", [0, 1, 2]), ("one", [0, 2]), ("b", []), ("two", [0])]
-  for (name, pieces) in files {
-    var filling = Filling.begin(home, name, layout_of(10_000))
-    for index in pieces { _ = filling.store(piece_of(10_000, index)) }
-  }
-
-  home.finish("a")
-  home
+fn fetch_partly() {
+  fill_and_finish()
+  _ = fill([0, 2], "one")
+  _ = fill([], "b")
+  _ = fill([0], "two")
 }
 
 test "each file has a line, with the path to open" {
+  fetch_partly()
   lessons: List<Lesson> = [
     Lesson { file: "one", seconds: 165, worksheets: ["a"] },
     Lesson { file: "two", seconds: 3600, worksheets: ["b"] },
     Lesson { file: "three", seconds: 5 },
   ]
   course = Course { lessons }
-  expect report(course, Remainder { course }, partly_fetched(), false) == """
+  expect report(course, Remainder { course }, home(), false) == """
     finished/a: complete
     partial/one: bytes 0-4095, 8192-9999 of 10000; 1:07 of 2:45 ready
     partial/b: 0 bytes of 10000
@@ -38,7 +32,7 @@ test "each file has a line, with the path to open" {
 }
 
 // "three" requires the lesson "a" as a worksheet.
-fn report_at(home: Shelf, lesson: Str, seconds: u32) -> Text {
+fn report_at(lesson: Str, seconds: u32) -> Text {
   course = Course {
     lessons: [
       Lesson { file: "a", seconds: 60, worksheets: ["gone"] },
@@ -49,14 +43,14 @@ fn report_at(home: Shelf, lesson: Str, seconds: u32) -> Text {
   }
 
   left = Bookmark { lesson, seconds }.remainder(course) else panic("it isn't listed")
-  report(course, left, home, true)
+  report(course, left, home(), true)
 }
 
 test "what's behind me is studied and isn't read, and my lesson gives what's left of it" {
-  home = partly_fetched()
-  io.remove(home.record("two"))
-  io.make_folders(home.record("two"))  // Reading this would fail.
-  expect report_at(home, "one", 50) == """
+  fetch_partly()
+  io.remove(home().record("two"))
+  io.make_folders(home().record("two"))  // Reading this would fail.
+  expect report_at("one", 50) == """
     gone: studied
     finished/a: complete
     b: studied
@@ -68,10 +62,10 @@ test "what's behind me is studied and isn't read, and my lesson gives what's lef
 }
 
 test "my time may be past what's ready, at a lesson's end, or at the end of the course" {
-  home = partly_fetched()
-  expect report_at(home, "one", 200).contains(" of 10000; at 3:20; 0:00 of 1:40 ready\n")
-  expect report_at(home, "one", 300)
+  fetch_partly()
+  expect report_at("one", 200).contains(" of 10000; at 3:20; 0:00 of 1:40 ready\n")
+  expect report_at("one", 300)
     .ends_with("\none: studied\nthree: not started; at 0:00; 0:00 of 0:05 ready\n0 minutes ready")
   studied = ["gone", "a", "b", "two", "one", "three"].map(name => "{name}: studied\n")
-  expect report_at(home, "three", 5) == studied.join("") + "0 minutes ready"
+  expect report_at("three", 5) == studied.join("") + "0 minutes ready"
 }

@@ -1,20 +1,10 @@
 import file_details
 import system { FakeDisk, FileTime }
 import ./filling { Filling }
-import ./samples { layout_of, piece_of }
+import ./fixtures { fill, home, rot, size }
+import ./samples { piece_of }
 
 with Fs, Disk, FileInfo, FileControl = FakeDisk.new()
-
-const size = 10_000
-
-fn home() -> Shelf { Shelf { folder: "course" } }
-
-fn fill(pieces: [Int]) -> Filling {
-  _ = home().take_over()
-  var filling = Filling.begin(home(), "a", layout_of(size))
-  for index in pieces { _ = filling.store(piece_of(size, index)) }
-  filling
-}
 
 fn look(rereads: Bool = false) -> Survey { survey(home(), "a", rereads) else panic("no survey") }
 
@@ -31,9 +21,9 @@ test "a file at rest is trusted, wherever it is" {
 test "nothing is trusted without both a file and a record" {
   _ = fill([0])
   match each(0..3) {
-    0 => io.remove("course/partial/a")
-    1 => io.remove("course/records/a")
-    else => io.save("course/records/a", "noise")
+    0 => io.remove("home/partial/a")
+    1 => io.remove("home/records/a")
+    else => io.save("home/records/a", "noise")
   }
 
   expect survey(home(), "a", false) is none
@@ -50,16 +40,14 @@ test "a piece that reads back but was never synced is only doubtful" {
 
 test "a file that was cut short keeps only its whole pieces" {
   _ = fill([0, 1, 2])
-  io.open_to_write("course/partial/a").resize(5000)
+  io.open_to_write("home/partial/a").resize(5000)
   found = look()
   expect found.inventory.digests.keys() == [0] and found.lost == 2 and not found.is_at_rest
 }
 
 test "rereading finds damage that left the stamp alone" {
   _ = fill([0, 1, 2])
-  modified = io.stat("course/partial/a")?.modified else panic("no file")
-  io.open_to_write("course/partial/a").write_at(5000, [0])
-  file_details.set_times("course/partial/a", modified, modified)
+  rot("home/partial/a")
   expect look().lost == 0
   found = look(rereads: true)
   expect found.inventory.digests.keys() == [0, 2] and found.lost == 1 and not found.is_at_rest
@@ -79,16 +67,16 @@ test "a file that was cut short with its time kept isn't trusted" {
 
 test "a change of a nanosecond, in either direction, has the pieces read again" {
   _ = fill([0, 1, 2])
-  file_details.set_times("course/partial/a", time_at(5), time_at(5))
+  file_details.set_times("home/partial/a", time_at(5), time_at(5))
   _ = Filling.resume(home(), "a", look().inventory)
-  io.open_to_write("course/partial/a").write_at(5000, [0])
+  io.open_to_write("home/partial/a").write_at(5000, [0])
   changed = time_at(each(4, 6))
-  file_details.set_times("course/partial/a", changed, changed)
+  file_details.set_times("home/partial/a", changed, changed)
   expect look().inventory.digests.keys() == [0, 2]
 }
 
 test "a file that can't be read isn't taken for a missing one" {
   _ = fill([0])
-  Fs.denied = [each("course/records/a", "course/partial/a")]
+  Fs.denied = [each("home/records/a", "home/partial/a")]
   expect survey(home(), "a", false) fails io.Error { reason: :denied, .. }
 }
