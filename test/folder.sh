@@ -1,18 +1,14 @@
 #!/bin/sh
 # Runs the built program on a real folder that the learner has been in: a restored backup, notes in
 # a worksheet, a recording in records/, and a link in partial/.
-set -eu
-
-fail() { echo "$*"; exit 1; }
+. "$(dirname "$0")/common.sh"
 
 # Checks the exit code and the last total. The source is sh, so each file's name is also a script.
 expect_fetch() {
-  expected="$1 $2 minutes ready"
+  exit_code=$1 minutes=$2
   shift 2
-  code=0
-  "$PROGRAM" fetch course.json home --source sh --piece-kib 4 --patience 0s "$@" > out 2> err ||
-    code=$?
-  [ "$code $(tail -n 1 out)" = "$expected" ] || fail "expected $expected: $code $(cat out err)"
+  expect_exit "$exit_code" fetch course.json home --source sh --piece-kib 4 --patience 0s "$@"
+  expect_total "$minutes"
 }
 
 # Serves two pieces of one letter, which is also the revision, after an optional command.
@@ -28,7 +24,7 @@ mkdir -p home/records
 head -c 20M /dev/urandom > recording
 cp recording home/records/a
 expect_fetch 1 5
-grep -q set-aside/1 err
+expect_text err set-aside/1
 cmp recording home/set-aside/1/a
 
 cp -a home backup
@@ -44,13 +40,13 @@ printf 'my answers' | dd of=home/finished/w bs=1 seek=8182 conv=notrunc status=n
 publish w W
 publish a A
 expect_fetch 0 20 --ignore-revisions
-grep -q 'my answers' home/set-aside/1/w
+expect_text home/set-aside/1/w 'my answers'
 
 rm -r home
 publish a a '[ $1 = 0 ] || { mv home/partial/a home/partial/a.mp3; ln -s a.mp3 home/partial/a; }'
 expect_fetch 3 5
-grep -q partial/a err
-code=0
-"$PROGRAM" status course.json home > out 2> err || code=$?
-[ "$code" = 3 ] && [ ! -s out ] && grep -q partial/a err || fail "status: $code $(cat out err)"
+expect_text err partial/a
+expect_exit 3 status course.json home
+expect_text err partial/a
+[ ! -s out ] || fail "status printed $(cat out)"
 [ -L home/partial/a ] && [ -f home/partial/a.mp3 ] && [ ! -L home/finished/a ] || fail "it moved"

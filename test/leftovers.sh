@@ -1,14 +1,10 @@
 #!/bin/sh
 # Runs the built program with sources that leave other programs running, which no fake does.
-set -eu
-
-fail() { echo "$*"; exit 1; }
+. "$(dirname "$0")/common.sh"
 
 # The source is sh, so each file's name is also the script that serves it.
 fetch() {
-  code=0
-  "$PROGRAM" fetch course.json home --source sh --piece-kib 4 --patience 0s "$@" > out 2> err ||
-    code=$?
+  run fetch course.json home --source sh --piece-kib 4 --patience 0s "$@"
 
   # Stet's runtime prints this in a development build, such as the one that's tested.
   sed -i '/^Exec: a child started with group: :tree exited/d' err
