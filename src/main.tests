@@ -41,7 +41,7 @@ fn status() -> CommandResult { run_command("status course home") }
 
 fn expect_whole_course() {
   for name in names {
-    expect read_file_bytes("home/finished/{name}") == Publisher.current(name)
+    expect contents_of("finished/{name}") == Publisher.current(name)
   }
 
   expect status().stdout.ends_with("\n15 minutes ready\n")
@@ -89,8 +89,7 @@ test "names that differ only in case are refused, and no file is made or changed
 
 test "a course arrives in study order, and the minutes are reported as they grow" with scenarios {
   with_tool(() => {
-    lines = [0, 3, 6, 10, 14, 15].map(minutes => "{minutes} minutes ready\n")
-    expect run_fetch() == CommandResult { stdout: lines.join("") }
+    expect run_fetch() == CommandResult { stdout: totals([0, 3, 6, 10, 14, 15]) }
     expect Publisher.take_pieces() == ["sheet 0", "one 0", "one 1", "one 2", "two 0", "two 1"]
     expect_whole_course()
   })
@@ -98,12 +97,9 @@ test "a course arrives in study order, and the minutes are reported as they grow
 
 test "a fetch goes on where the last one stopped, with the file's own piece size" with scenarios {
   with_tool(() => {
-    Publisher.lose_signal_after(2)
-    expect run_fetch().exit_code == 1
+    _ = fetch_pieces(2)
     expect status().stdout.contains("partial/one: bytes 0-4095 of 12288; 3:20 of 10:00 ready\n")
 
-    _ = Publisher.take_pieces()
-    Publisher.regain_signal()
     expect run_command("fetch course home --source get").exit_code == 0
     expect Publisher.take_pieces() == ["one 1", "one 2", "two 0"]
     expect_whole_course()
@@ -123,11 +119,9 @@ test "a new size is a new revision, even under the same name" with scenarios {
   with_tool(() => {
     Publisher.stop_numbering_revisions()
     is_finished = each(true, false)
-    if not is_finished { Publisher.lose_signal_after(2) }
-    expect run_fetch().exit_code == if is_finished { 0 } else { 1 }
+    if is_finished { expect run_fetch().exit_code == 0 } else { _ = fetch_pieces(2) }
 
     earlier = Publisher.current("one")
-    Publisher.regain_signal()
     Publisher.publish("one", each(12_287, 12_289, 4096))
     fetched = run_fetch()
     expect fetched.exit_code == 0
@@ -142,11 +136,11 @@ test "a worksheet that the source lacks holds up the minutes, but not the rest" 
     Publisher.withdraw("sheet")
     expect run_fetch() == CommandResult {
       exit_code: 1,
-      stdout: "0 minutes ready\n",
+      stdout: totals([0]),
       stderr: "\"sheet\": left for another time, since the source doesn't have it\n",
     }
 
-    expect read_file_bytes("home/finished/two") == Publisher.current("two")
+    expect contents_of("finished/two") == Publisher.current("two")
   })
 }
 
@@ -170,7 +164,7 @@ test "only what was damaged or deleted is fetched again" with scenarios {
     _ = Publisher.take_pieces()
     expect run_fetch().exit_code == 0
     expect Publisher.take_pieces() == ["one 1", "two 0", "two 1"]
-    expect read_file_bytes("home/set-aside/1/one") == damaged
+    expect contents_of("set-aside/1/one") == damaged
     expect_whole_course()
   })
 }
@@ -180,16 +174,16 @@ test "a finished file that's been revised is fetched again, and the old one is k
   with_tool(() => {
     expect run_fetch().exit_code == 0
     _ = Publisher.take_pieces()
-    expect run_fetch() == CommandResult { stdout: "15 minutes ready\n" }
+    expect run_fetch() == CommandResult { stdout: totals([15]) }
     expect Publisher.take_pieces() == []
 
     earlier = Publisher.current("one")
     Publisher.publish("one", 12_288)
     fetched = run_fetch()
     expect fetched.exit_code == 0
-    expect fetched.stdout.starts_with("15 minutes ready\n0 minutes ready\n3 minutes ready\n")
+    expect fetched.stdout.starts_with(totals([15, 0, 3]))
     expect Publisher.take_pieces() == ["one 0", "one 1", "one 2"]
-    expect read_file_bytes("home/set-aside/1/one") == earlier
+    expect contents_of("set-aside/1/one") == earlier
     expect_whole_course()
   })
 }
@@ -201,7 +195,7 @@ test "my notes in set-aside/1 don't keep a revised lesson from being fetched" wi
     earlier = Publisher.current("one")
     Publisher.publish("one", 4)
     expect run_fetch() == CommandResult {
-      stdout: "15 minutes ready\n0 minutes ready\n15 minutes ready\n",
+      stdout: totals([15, 0, 15]),
       stderr: """
         "one": revised, so it starts again
         "one": the earlier copy is now in set-aside/2
@@ -209,18 +203,15 @@ test "my notes in set-aside/1 don't keep a revised lesson from being fetched" wi
         """,
     }
 
-    expect read_file_bytes("home/set-aside/1") == "my notes".bytes
-    expect read_file_bytes("home/set-aside/2/one") == earlier
+    expect contents_of("set-aside/1") == "my notes".bytes
+    expect contents_of("set-aside/2/one") == earlier
     expect_whole_course()
   })
 }
 
 test "a revised worksheet goes ahead of the rest of a later lesson" with scenarios {
   with_tool(() => {
-    Publisher.lose_signal_after(4)
-    expect run_fetch().exit_code == 1
-    _ = Publisher.take_pieces()
-    Publisher.regain_signal()
+    _ = fetch_pieces(4)
     Publisher.publish("sheet", 200)
     expect run_fetch().exit_code == 0
     expect Publisher.take_pieces() == ["two 0", "sheet 0", "two 1"]
@@ -243,7 +234,7 @@ test "a file that's revised at every request is left unfinished" with scenarios 
     fetched = run_fetch()
     expect fetched.exit_code == 1 and fetched.stderr.ends_with("since it keeps being revised\n")
     expect read_file_bytes("home/finished/one") is none
-    expect read_file_bytes("home/finished/two") == Publisher.current("two")
+    expect contents_of("finished/two") == Publisher.current("two")
   })
 }
 
@@ -292,7 +283,7 @@ test "patience is half an hour, with a piece and a probe every two seconds" with
 test "an answer between two tunnels renews the patience" with scenarios {
   with_tool(() => {
     Publisher.lose_signal_after(0)
-    fetching = start_command("fetch course home --source get --piece-kib 4 --patience 20s")
+    fetching = start_command(patient_fetch(20s))
     for _ in 0..3 {
       wait(15s)
       Publisher.lose_signal_after(1)
@@ -309,10 +300,7 @@ test "each finished file is checked once, after a piece, and an unfinished one i
     with scenarios {
   with_tool(() => {
     Publisher.publish("two", 16_384)
-    Publisher.lose_signal_after(5)
-    expect run_fetch().exit_code == 1
-    _ = Publisher.take_requests()
-    Publisher.regain_signal()
+    _ = fetch_pieces(5)
     expect run_fetch().exit_code == 0
     expect Publisher.take_requests() == ["two 1", "sheet?", "two 2", "one?", "two 3"]
   })
@@ -320,9 +308,7 @@ test "each finished file is checked once, after a piece, and an unfinished one i
 
 test "a check that gets no answer holds up no piece, and isn't forgotten" with scenarios {
   with_tool(() => {
-    Publisher.lose_signal_after(1)
-    expect run_fetch().exit_code == 1
-    Publisher.regain_signal()
+    _ = fetch_pieces(1)
     Publisher.stop_answering_about("sheet")
     expect run_command("fetch course home --source get --patience 10s").exit_code == 1
     expect Publisher.take_requests().last() == "sheet?"
@@ -354,7 +340,7 @@ test "a refused lesson holds up neither a later one nor a revision" with scenari
     list_abc()
     Publisher.stop_answering_about("b")
     first = run_command(patient_fetch(3s))
-    expect first.exit_code == 1 and first.stdout == "0 minutes ready\n1 minute ready\n"
+    expect first.exit_code == 1 and first.stdout == totals([0, 1])
     expect status() == CommandResult {
       stdout: """
         finished/a: complete; 1:00 of 1:00 ready
@@ -375,7 +361,7 @@ test "a refused lesson holds up neither a later one nor a revision" with scenari
     Publisher.publish("a", 4096)
     second = run_command(patient_fetch(3s))
     expect second.exit_code == 1 and second.stderr.contains("\"a\": revised")
-    expect second.stdout == "1 minute ready\n0 minutes ready\n1 minute ready\n"
+    expect second.stdout == totals([1, 0, 1])
   })
 }
 
@@ -397,7 +383,7 @@ test "whichever file is refused, from any start, the others are brought up to da
 
     expect start_command(patient_fetch(10s)).wait_for_exit(16s) == 1
     for name in others {
-      expect read_file_bytes("home/finished/{name}") == Publisher.current(name)
+      expect contents_of("finished/{name}") == Publisher.current(name)
     }
 
     expect status().stdout.lines()[position].cut(';').0 == before
@@ -432,7 +418,7 @@ test "a lesson that's refused until the next is finished completes the course" w
     list_abc()
     for request in [1, 3] { Publisher.plan_tunnel(request, 1) }
     expect run_command(patient_fetch(3s)) == CommandResult {
-      stdout: "0 minutes ready\n1 minute ready\n7 minutes ready\n",
+      stdout: totals([0, 1, 7]),
       stderr: """
         "b": no answer from the source: "exit code 7"
         "b": passed over for now, since the source seems to refuse it: "exit code 7"
@@ -447,7 +433,7 @@ test "a tunnel that ends at a probe passes nothing over" with scenarios {
     list_abc()
     Publisher.plan_tunnel(0, 3)
     expect run_command(patient_fetch(8s)) == CommandResult {
-      stdout: "0 minutes ready\n1 minute ready\n3 minutes ready\n7 minutes ready\n",
+      stdout: totals([0, 1, 3, 7]),
       stderr: "\"a\": no answer from the source: \"exit code 7\"\n",
     }
 
@@ -470,7 +456,7 @@ test "with nothing else to fetch, each passed-over file is asked for every two s
     for name in ["b", "c"] { Publisher.answer_again_about(name) }
     expect fetching.wait_for_exit(2s) == 1
     expect take_requests() == "b 0, c 0"
-    expect read_file_bytes("home/finished/c") == Publisher.current("c")
+    expect contents_of("finished/c") == Publisher.current("c")
   })
 }
 
@@ -488,7 +474,7 @@ test "a check that was put off takes turns with a passed-over file" with scenari
     expect take_requests() == "b 0, a?, b 0, a?, c?, b 0, c?, b 0, c?"
     Publisher.answer_again_about("c")
     expect fetching.wait_for_exit(15s) == 1
-    expect read_file_bytes("home/finished/c") == Publisher.current("c")
+    expect contents_of("finished/c") == Publisher.current("c")
   })
 }
 
@@ -555,16 +541,14 @@ test "a file that was complete when its fetch was killed is finished without sig
 
 test "an old partial copy that a backup brings back doesn't hide the finished file" with scenarios {
   with_tool(() => {
-    Publisher.lose_signal_after(2)
-    expect run_fetch().exit_code == 1
-    backup = read_file_bytes("home/partial/one") else panic("it was started")
-    Publisher.regain_signal()
+    _ = fetch_pieces(2)
+    backup = contents_of("partial/one")
     expect run_fetch().exit_code == 0
 
     write_file("home/partial/one", backup)
     expect_whole_course()
     Publisher.lose_signal_after(0)
-    expect run_fetch().stdout == "15 minutes ready\n"
+    expect run_fetch().stdout == totals([15])
     expect_whole_course()
   })
 }
@@ -594,7 +578,7 @@ fn expect_honest_disk() {
       if on_disk is some(bytes) {
         expect bytes[range.start..range.end] == expected
       } else {
-        expect read_file_bytes("home/set-aside/1/{name}") == revisions[number - 1]
+        expect contents_of("set-aside/1/{name}") == revisions[number - 1]
       }
     }
   }
@@ -630,17 +614,15 @@ test "whatever fails, what was reported stays ready, and at most one piece is fe
 test "whatever fails, revisions aren't mixed, and the finished one isn't lost" with scenarios {
   set_time_limit(120s)
   with_tool(() => {
-    Publisher.lose_signal_after(5)
-    expect run_fetch().exit_code == 1
+    _ = fetch_pieces(5)
     earlier = Publisher.current("one")
-    Publisher.regain_signal()
     Publisher.publish("one", 12_288)
     Publisher.publish("two", 5000)
 
     _ = simulate(() => run_fetch())
     expect_honest_disk()
     expect_recovery()
-    expect read_file_bytes("home/set-aside/1/one") == earlier
+    expect contents_of("set-aside/1/one") == earlier
   })
 }
 
@@ -656,7 +638,7 @@ test "whatever fails while a changed file is mended, the changed one is kept" wi
     _ = simulate(() => run_fetch())
     expect_recovery()
     expect Publisher.take_pieces().all(piece => piece == "one 1")
-    expect read_file_bytes("home/set-aside/1/one") == changed
+    expect contents_of("set-aside/1/one") == changed
   })
 }
 
@@ -734,9 +716,7 @@ test "whenever another program writes in a partial file, the finished lesson is 
     with scenarios {
   set_time_limit(120s)
   with_tool(() => {
-    Publisher.lose_signal_after(3)
-    expect run_fetch().exit_code == 1
-    Publisher.regain_signal()
+    _ = fetch_pieces(3)
 
     operation = each(1..=260)
     (fetched, change) = sim.pause_at_file_operation(
@@ -762,7 +742,7 @@ fn bookmark_at(place: Str) -> CommandResult { run_command("bookmark course home 
 
 test "a bookmark needs no folder or signal, and moves either way" with scenarios {
   with_tool(() => {
-    expect bookmark_at("two 1:00") == CommandResult { stdout: "0 minutes ready\n" }
+    expect bookmark_at("two 1:00") == CommandResult { stdout: totals([0]) }
     expect status().stdout == """
       sheet: studied
       one: studied
@@ -775,7 +755,7 @@ test "a bookmark needs no folder or signal, and moves either way" with scenarios
     expect run_fetch().exit_code == 0
     _ = take_requests()
     for (place, minutes) in [("two end", 0), ("one end", 5), ("one 0:01", 14), ("one 0:00", 15)] {
-      total = "{minutes} minutes ready\n"
+      total = totals([minutes])
       expect bookmark_at(place) == CommandResult { stdout: total }
       expect status().stdout.ends_with("\n{total}")
     }
@@ -847,10 +827,10 @@ test "a fetch goes from my bookmark, whatever is behind me or becomes of the lis
         `,
     )
     for (name, size) in [("b", 16_384), ("w", 4), ("c", 4)] { Publisher.publish(name, Size(size)) }
-    expect bookmark_at("b 2:30") == CommandResult { stdout: "0 minutes ready\n" }
+    expect bookmark_at("b 2:30") == CommandResult { stdout: totals([0]) }
     Publisher.lose_signal_after(2)
     first = run_fetch()
-    expect first.exit_code == 1 and first.stdout == "0 minutes ready\n2 minutes ready\n"
+    expect first.exit_code == 1 and first.stdout == totals([0, 2])
 
     refused = bookmark_at("b 10:01")
     expect refused.exit_code == 2 and refused.stdout == "" and refused.stderr.contains("10:01")
@@ -871,10 +851,10 @@ test "a fetch goes from my bookmark, whatever is behind me or becomes of the lis
     expect take_requests() == "b 0, b 1, b 2, b 2, b 3, w 0, c 0"
 
     write_file("home/finished/b", "my notes\n")
-    expect bookmark_at("b end") == CommandResult { stdout: "4 minutes ready\n" }
-    expect run_fetch("--recheck") == CommandResult { stdout: "4 minutes ready\n" }
+    expect bookmark_at("b end") == CommandResult { stdout: totals([4]) }
+    expect run_fetch("--recheck") == CommandResult { stdout: totals([4]) }
     expect take_requests() == "w?, c?"
-    expect read_file_bytes("home/finished/b") == "my notes\n".bytes
+    expect contents_of("finished/b") == "my notes\n".bytes
 
     write_file(
       "course",
@@ -913,12 +893,12 @@ test "what I do to studied files costs nothing, and they keep their intact piece
     write_file("home/finished/one", noted)
     _ = take_requests()
     expect run_fetch(each("", "--recheck")) == CommandResult { stdout: totals([5]) }
-    expect take_requests() == "two?" and read_file_bytes("home/finished/one") == noted
+    expect take_requests() == "two?" and contents_of("finished/one") == noted
 
     expect bookmark_at("one 0:00").stdout == totals([0])
     expect run_fetch().exit_code == 0
     expect take_requests() == "sheet 0, two?, one 1"
-    expect read_file_bytes("home/set-aside/1/one") == noted
+    expect contents_of("set-aside/1/one") == noted
     expect_whole_course()
   })
 }
@@ -942,7 +922,7 @@ test "a bookmark that can't be used gets one warning, and is left alone" with sc
     expect bookmark_at("b 1:00").exit_code == 0
     write_file("course", course_list)
     if each(false, true) { write_file("home/bookmark", "my notes") }
-    saved = read_file_bytes("home/bookmark")
+    saved = contents_of("bookmark")
 
     fetched = run_fetch()
     expect fetched.exit_code == 0 and fetched.stdout == totals([0, 3, 6, 10, 14, 15])
@@ -950,7 +930,7 @@ test "a bookmark that can't be used gets one warning, and is left alone" with sc
       expect warnings.lines().size == 1 and warnings.contains("bookmark")
     }
 
-    expect read_file_bytes("home/bookmark") == saved
+    expect contents_of("bookmark") == saved
     expect_whole_course()
   })
 }
@@ -1046,7 +1026,7 @@ test "files that are needed again are mended, and checked for revisions in order
     expect take_requests() == "c?, a 1, b?, b 0, c?"
     expect fetching.stdout() == totals([4, 0, 7, 1, 7])
     for name in ["a", "b"] {
-      expect read_file_bytes("home/finished/{name}") == Publisher.current(name)
+      expect contents_of("finished/{name}") == Publisher.current(name)
     }
   })
 }
@@ -1115,7 +1095,7 @@ test "files that I delete are fetched again, though I'm back before the fetch se
     expect bookmark_at("a 0:00").exit_code == 0
     expect fetching.wait_for_exit(1m) == 0
     for name in ["a", "b", "c"] {
-      expect read_file_bytes("home/finished/{name}") == Publisher.current(name)
+      expect contents_of("finished/{name}") == Publisher.current(name)
     }
   })
 }
@@ -1134,9 +1114,7 @@ test "at whatever moment I move on and delete what's behind me, the fetch does t
     with scenarios {
   set_time_limit(120s)
   with_tool(() => {
-    Publisher.lose_signal_after(3)
-    expect run_fetch().exit_code == 1
-    Publisher.regain_signal()
+    _ = fetch_pieces(3)
     write_file("home/finished/sheet", "my answers")
 
     operation = each(1..=500)
@@ -1156,7 +1134,7 @@ test "at whatever moment I move on and delete what's behind me, the fetch does t
 
     if operation == 500 { expect move is none }  // So no operation was left out.
     expect fetched.exit_code == 0
-    expect read_file_bytes("home/finished/two") == Publisher.current("two")
+    expect contents_of("finished/two") == Publisher.current("two")
 
     // Only a request that it had already decided on can be about another file.
     if move is not none {
@@ -1169,16 +1147,14 @@ test "at whatever moment I move on and delete what's behind me, the fetch does t
 
 test "a fetch leaves the partial files and records that are behind me as they are" with scenarios {
   with_tool(() => {
-    Publisher.lose_signal_after(3)
-    expect run_fetch().exit_code == 1
-    Publisher.regain_signal()
+    _ = fetch_pieces(3)
     expect bookmark_at("one end").exit_code == 0
     write_file("home/partial/one", "my notes")
     paths = ["partial/one", "records/one", "finished/sheet", "records/sheet"]
-    before = paths.map(path => read_file_bytes("home/{path}") else panic("it was fetched"))
+    before = paths.map(path => contents_of(path))
 
     expect run_fetch(each("", "--recheck")) == CommandResult { stdout: totals([0, 4, 5]) }
-    for position, path in paths { expect read_file_bytes("home/{path}") == before[position] }
+    for position, path in paths { expect contents_of(path) == before[position] }
   })
 }
 
@@ -1249,7 +1225,7 @@ test "I make do with my revisions on the train, and take the new ones at home" w
     Publisher.publish("c", 5)
     Publisher.regain_signal()
     expect run_fetch(ignoring) == CommandResult { stdout: totals([12, 15, 19]) }
-    expect read_file_bytes("home/finished/c") == Publisher.current("c")
+    expect contents_of("finished/c") == Publisher.current("c")
     Publisher.lose_signal_after(0)
     expect run_fetch("{ignoring} --recheck") == CommandResult { stdout: totals([19]) }
     expect take_requests() == "b 2, b 3, b 3, c 0"
@@ -1270,9 +1246,7 @@ test "I make do with my revisions on the train, and take the new ones at home" w
 test "when revisions are ignored, a file that's needed again isn't checked" with scenarios {
   with_tool(() => {
     list_abc(c: 2)
-    Publisher.lose_signal_after(2)
-    expect run_fetch().exit_code == 1
-    Publisher.regain_signal()
+    _ = fetch_pieces(2)
     expect bookmark_at("c 0:00").exit_code == 0
     for name in ["a", "b"] { Publisher.publish(name, 100) }
 
@@ -1288,10 +1262,7 @@ test "when revisions are ignored, a finished file is still a probe, and nothing 
     with scenarios {
   with_tool(() => {
     list_abc()
-    Publisher.lose_signal_after(1)
-    expect run_fetch().exit_code == 1
-    Publisher.regain_signal()
-    _ = take_requests()
+    _ = fetch_pieces(1)
     Publisher.publish("a", 100)
     for request in [0, 2] { Publisher.plan_tunnel(request, 1) }
 
@@ -1324,7 +1295,7 @@ test "an unfinished lesson keeps its pieces when its revision is ignored, and th
 
     at_home = run_fetch()
     expect at_home.exit_code == 0 and last_minutes(at_home.stdout) == if size == 0 { 5 } else { 15 }
-    expect read_file_bytes("home/finished/one") == Publisher.current("one")
+    expect contents_of("finished/one") == Publisher.current("one")
   })
 }
 
@@ -1334,7 +1305,7 @@ test "a changed lesson is set aside, and keeps its intact pieces when its revisi
     expect run_fetch().exit_code == 0
     options = each("", "--recheck")
     rot("home/finished/one")
-    changed = read_file_bytes("home/finished/one") else panic("it was fetched")
+    changed = contents_of("finished/one")
     if options == "" { write_file("home/finished/one", changed) }
     Publisher.publish("one", 12_288)
     _ = take_requests()
@@ -1342,7 +1313,7 @@ test "a changed lesson is set aside, and keeps its intact pieces when its revisi
     fetched = run_fetch("{ignoring} {options}")
     expect fetched.exit_code == 1 and fetched.stdout == totals([3])
     expect fetched.stderr.ends_with(kept_message("one")) and take_requests() == "one 1"
-    expect read_file_bytes("home/set-aside/1/one") == changed
+    expect contents_of("set-aside/1/one") == changed
     expect status().stdout.contains("partial/one: bytes 0-4095, 8192-12287 of 12288;")
   })
 }
@@ -1434,9 +1405,7 @@ test "from any start, whatever is revised and ignored, I keep what I had and get
 test "whatever fails, revisions that are ignored cost me nothing" with scenarios {
   set_time_limit(120s)
   with_tool(() => {
-    Publisher.lose_signal_after(3)
-    expect run_fetch().exit_code == 1
-    Publisher.regain_signal()
+    _ = fetch_pieces(3)
     earlier = Publisher.current("sheet")
     for name in names { Publisher.publish(name, 5000) }
 
@@ -1445,8 +1414,8 @@ test "whatever fails, revisions that are ignored cost me nothing" with scenarios
     expect status().stdout.contains("partial/one: bytes 0-8191 of 12288; 6:40 of 10:00 ready\n")
 
     expect run_fetch(ignoring).exit_code == 1
-    expect read_file_bytes("home/finished/sheet") == earlier
-    expect read_file_bytes("home/finished/two") == Publisher.current("two")
+    expect contents_of("finished/sheet") == earlier
+    expect contents_of("finished/two") == Publisher.current("two")
     expect status().stdout.ends_with("\n6 minutes ready\n")
     expect_honest_disk()
   })
