@@ -687,6 +687,20 @@ test "two fetches and a status can run at once" with scenarios {
   })
 }
 
+// Runs a fetch, and calls `act` just before one of its file operations. The test is run once for
+// each of them. `act`'s result is none in the last runs, where the fetch ends first.
+fn fetch_and_meanwhile<T>(
+  options: Str = "",
+  max_operations: Int,
+  act: concurrent fn() -> T,
+) -> (CommandResult, T?) {
+  operation = each(1..=max_operations)
+  (fetched, acted) =
+    sim.pause_at_file_operation(operation, 1m, () => run_fetch(options), _ => act())
+  if operation == max_operations { expect acted is none }  // So no operation was left out.
+  (fetched, acted)
+}
+
 test "a change that's made while a finished file is rechecked isn't overlooked" with scenarios {
   set_time_limit(120s)
   with_tool(() => {
@@ -696,18 +710,11 @@ test "a change that's made while a finished file is rechecked isn't overlooked" 
     write_file("home/finished/one", changed)
 
     changed[0] = 0
-    operation = each(1..=120)
-    (_, change) = sim.pause_at_file_operation(
-      operation,
-      1m,
-      () => run_fetch(),
-      _ => {
-        wait(1s)
-        write_file("home/finished/one", changed)
-      },
-    )
+    (_, change) = fetch_and_meanwhile(max_operations: 120, act: () => {
+      wait(1s)
+      write_file("home/finished/one", changed)
+    })
 
-    if operation == 120 { expect change is none }  // So no operation was left out.
     if change is not none { expect status().stdout.ends_with("\n0 minutes ready\n") }
   })
 }
@@ -718,20 +725,13 @@ test "whenever another program writes in a partial file, the finished lesson is 
   with_tool(() => {
     _ = fetch_pieces(3)
 
-    operation = each(1..=260)
-    (fetched, change) = sim.pause_at_file_operation(
-      operation,
-      1m,
-      () => run_fetch(),
-      _ => {
-        wait(1s)
-        var tagged = read_file_bytes("home/partial/one") else return
-        tagged[0] = 0
-        write_file("home/partial/one", tagged)
-      },
-    )
+    (fetched, _) = fetch_and_meanwhile(max_operations: 260, act: () => {
+      wait(1s)
+      var tagged = read_file_bytes("home/partial/one") else return
+      tagged[0] = 0
+      write_file("home/partial/one", tagged)
+    })
 
-    if operation == 260 { expect change is none }  // So no operation was left out.
     expect fetched.exit_code == 0 or fetched.stderr.contains("home/partial/one")
     expect run_fetch().exit_code == 0
     expect_whole_course()
@@ -1117,22 +1117,15 @@ test "at whatever moment I move on and delete what's behind me, the fetch does t
     _ = fetch_pieces(3)
     write_file("home/finished/sheet", "my answers")
 
-    operation = each(1..=500)
-    (fetched, move) = sim.pause_at_file_operation(
-      operation,
-      1m,
-      () => run_fetch("--recheck"),
-      _ => {
-        expect bookmark_at("one end").exit_code == 0
-        for path in ["partial/one", "finished/one", "partial/sheet", "finished/sheet"] {
-          remove_file("home/{path}")
-        }
+    (fetched, move) = fetch_and_meanwhile("--recheck", max_operations: 500, act: () => {
+      expect bookmark_at("one end").exit_code == 0
+      for path in ["partial/one", "finished/one", "partial/sheet", "finished/sheet"] {
+        remove_file("home/{path}")
+      }
 
-        _ = take_requests()
-      },
-    )
+      _ = take_requests()
+    })
 
-    if operation == 500 { expect move is none }  // So no operation was left out.
     expect fetched.exit_code == 0
     expect contents_of("finished/two") == Publisher.current("two")
 
@@ -1536,15 +1529,11 @@ test "at whatever moment I put a lesson back, the fetch does the rest" with scen
   set_time_limit(120s)
   with_tool(() => {
     _ = fetch_pieces(3)
-    operation = each(1..=300)
-    (fetched, change) = sim.pause_at_file_operation(
-      operation,
-      1m,
-      () => run_fetch(),
-      _ => write_file("home/finished/one", Publisher.current("one")),
+    (fetched, _) = fetch_and_meanwhile(
+      max_operations: 300,
+      act: () => write_file("home/finished/one", Publisher.current("one")),
     )
 
-    if operation == 300 { expect change is none }  // So no operation was left out.
     expect fetched.exit_code == 0 and Publisher.take_pieces() == ["one 2", "two 0", "two 1"]
     expect_whole_course()
   })
@@ -1794,19 +1783,12 @@ test "at whatever moment a link appears, its lesson isn't called ready" with sce
   set_time_limit(120s)
   with_tool(() => {
     _ = fetch_pieces(3)
-    operation = each(1..=300)
-    (fetched, is_linked) = sim.pause_at_file_operation(
-      operation,
-      1m,
-      () => run_fetch(),
-      _ => {
-        is_partial = read_file_bytes("home/partial/one") is not none
-        if is_partial { link_partial() }
-        is_partial
-      },
-    )
+    (fetched, is_linked) = fetch_and_meanwhile(max_operations: 300, act: () => {
+      is_partial = read_file_bytes("home/partial/one") is not none
+      if is_partial { link_partial() }
+      is_partial
+    })
 
-    if operation == 300 { expect is_linked is none }  // So no operation was left out.
     if is_linked != true { return }
     expect fetched.exit_code == 3 and last_minutes(fetched.stdout) <= 6
 
