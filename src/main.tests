@@ -1752,21 +1752,28 @@ test "wherever a link leads, every command stops and leaves it, unless its file 
   })
 }
 
+fn position_of(request: Text, requests: [Text]) -> Int {
+  requests.find(request) else panic("it isn't one of them")
+}
+
 test "a link that appears during a request is left as it is, whatever the answer" with scenarios {
   set_time_limit(120s)
   with_tool(() => {
-    request = each(3, 4)
+    piece = each("one 1", "one 2")
+    var requests: List<Text> = ["sheet 0", "one 0", "one 1", "one 2"]
     match each("nothing", "revision", "copy") {
-      "revision" => Publisher.revise_after(request - 1, "one", 12_288)
+      "revision" => Publisher.revise_after(position_of(piece, requests), "one", 12_288)
       "copy" => {
         _ = fetch_pieces(2)
+        requests = ["one 1", "sheet?", "one 2"]  // It resumes, and checks the finished worksheet.
         write_file("home/finished/one", Publisher.current("one"))
       }
       else => {}
     }
 
     finished = read_file_bytes("home/finished/one")
-    fetching = fetch_until_request(if finished is none { request } else { 2 * request - 5 })
+    fetching = fetch_until_request(position_of(piece, requests) + 1)
+    expect Publisher.requests.last() == piece
     target = contents_of("partial/one")
     link_partial_somewhere()
     is_behind = each(false, true)
