@@ -11,18 +11,19 @@ import ./publisher { FakePublisher, Publisher }
 
 with Publisher = FakePublisher {}
 
-const course_list = `
+// ---- The machine and its course ----
+
+pub const course_list = `
   {"lessons": [
     {"file": "one", "seconds": 600, "worksheets": ["sheet"]},
     {"file": "two", "seconds": 300}
   ]}
   `
 
-const names: List<Text> = ["sheet", "one", "two"]
-const fetch_command = "fetch course home --source get --piece-kib 4 --patience 0s"
+pub const names: List<Text> = ["sheet", "one", "two"]
 
 // The files have one, three and two pieces.
-fn with_tool(scene: fn()) {
+pub fn with_tool(scene: fn()) {
   Publisher.publish("sheet", 100)
   Publisher.publish("one", 12_288)
   Publisher.publish("two", 5000)
@@ -35,16 +36,153 @@ fn with_tool(scene: fn()) {
   )
 }
 
-fn run_fetch(options: Str = "") -> CommandResult { run_command("{fetch_command} {options}") }
+// Changes to a course of three lessons, a, b and c, with so many pieces in each.
+pub fn list_abc(a: u8 = 1, b: u8 = 1, c: u8 = 1) {
+  write_file(
+    "course",
+    `
+      {"lessons": [
+        {"file": "a", "seconds": 60}, {"file": "b", "seconds": 120}, {"file": "c", "seconds": 240}
+      ]}
+      `,
+  )
+  for (name, pieces) in [("a", a), ("b", b), ("c", c)] {
+    Publisher.publish(name, 4096 * Int(pieces))
+  }
+}
 
-fn status() -> CommandResult { run_command("status course home") }
+// ---- Running the commands ----
 
-fn expect_whole_course() {
+pub const fetch_command = "fetch course home --source get --piece-kib 4 --patience 0s"
+
+pub const ignoring = "--ignore-revisions"
+
+pub fn patient_fetch(patience: Duration) -> Text {
+  "fetch course home --source get --piece-kib 4 --patience {patience}"
+}
+
+pub fn run_fetch(options: Str = "") -> CommandResult { run_command("{fetch_command} {options}") }
+
+pub fn status() -> CommandResult { run_command("status course home") }
+
+pub fn bookmark_at(place: Str) -> CommandResult { run_command("bookmark course home {place}") }
+
+// Fetches until the signal is lost after so many pieces, and returns those.
+pub fn fetch_pieces(count: Int) -> List<Text> {
+  Publisher.lose_signal_after(count)
+  expect run_fetch().exit_code == 1
+  Publisher.regain_signal()
+  _ = take_requests()
+  Publisher.take_pieces()
+}
+
+// Starts a fetch whose requests each take ten seconds, and waits until that many have been made.
+pub fn fetch_until_request(count: Int, patience: Duration = 30m, options: Str = "") -> HostProcess {
+  _ = take_requests()
+  Publisher.slow_down(10s)
+  fetching = start_command("{patient_fetch(patience)} {options}")
+  wait(1s)
+  while Publisher.requests.size < count and fetching.exit_code() is none { wait(2s) }
+  fetching
+}
+
+// Runs a fetch, and calls `act` just before one of its file operations. The test is run once for
+// each of them. `act`'s result is none in the last runs, where the fetch ends first.
+pub fn fetch_and_meanwhile<T>(
+  options: Str = "",
+  max_operations: Int,
+  act: concurrent fn() -> T,
+) -> (CommandResult, T?) {
+  operation = each(1..=max_operations)
+  (fetched, acted) =
+    sim.pause_at_file_operation(operation, 1m, () => run_fetch(options), _ => act())
+  if operation == max_operations { expect acted is none }  // So no operation was left out.
+  (fetched, acted)
+}
+
+// ---- Changing my files ----
+
+// Damages the second piece of a file, and leaves its size and time alone.
+pub fn rot(path: Str) {
+  main_host().edit_disk(disk => {
+    edit bytes = disk.files.get(path) else panic("no file")
+    bytes[4100] = 0
+  })
+}
+
+// What I may put in finished/, and whether it has all of the lesson.
+pub table CopyKind | is_intact: Bool {
+  exact            | true
+  added_to         | true
+  changed_early    | false
+  changed_late     | false
+  cut_short        | false
+  empty            | false
+}
+
+pub fn CopyKind.of(self, lesson: [u8]) -> List<u8> {
+  match self {
+    :exact => copy lesson
+    :added_to => concat([lesson, "my notes"])
+    :changed_early => concat(["my notes", lesson[8..]])
+    :changed_late => concat([lesson[..lesson.size - 8], "my notes"])
+    :cut_short => copy lesson[..lesson.size - 1]
+    :empty => []
+  }
+}
+
+// ---- Seeing what came of it ----
+
+pub fn take_requests() -> Text { Publisher.take_requests().join(", ") }
+
+pub fn totals(minutes: [Int]) -> Text {
+  minutes.map(count => "{count.with_noun("minute", "minutes")} ready\n").join("")
+}
+
+pub fn last_minutes(output: Str) -> Int {
+  line = output.lines().last() else return 0
+  line.cut(' ').0.to_int() else panic("it begins with the minutes")
+}
+
+pub fn contents_of(path: Str) -> List<u8> {
+  read_file_bytes("home/{path}") else panic("it's missing")
+}
+
+pub fn expect_whole_course() {
   for name in names {
     expect contents_of("finished/{name}") == Publisher.current(name)
   }
 
   expect status().stdout.ends_with("\n15 minutes ready\n")
+}
+
+// Compares the disk with what was published, without the program's own checks.
+pub fn expect_honest_disk() {
+  for name in names {
+    revisions = Publisher.revisions.get(name) else panic("it isn't published")
+    finished = read_file_bytes("home/finished/{name}")
+    if finished is some(bytes) { expect revisions.has(bytes) }
+
+    recorded = record.decode(read_file_bytes("home/records/{name}") else continue) else continue
+    number = recorded.inventory.layout.edition.revision[1..].to_int() else panic("it's r1 or r2")
+    on_disk = read_file_bytes("home/partial/{name}") else finished
+    for range in recorded.inventory.ranges() {
+      expected = revisions[number - 1][range.start..range.end]
+      if on_disk is some(bytes) {
+        expect bytes[range.start..range.end] == expected
+      } else {
+        expect contents_of("set-aside/1/{name}") == revisions[number - 1]
+      }
+    }
+  }
+}
+
+// Fetches the rest, and checks that it all outlasts a power cut.
+pub fn expect_recovery() {
+  expect run_fetch().exit_code == 0
+  power_loss()
+  expect_honest_disk()
+  expect_whole_course()
 }
 
 test "before any fetch, nothing is ready" with scenarios {
@@ -316,25 +454,6 @@ test "a check that gets no answer holds up no piece, and isn't forgotten" with s
   })
 }
 
-// Changes to a course of three lessons, a, b and c, with so many pieces in each.
-fn list_abc(a: u8 = 1, b: u8 = 1, c: u8 = 1) {
-  write_file(
-    "course",
-    `
-      {"lessons": [
-        {"file": "a", "seconds": 60}, {"file": "b", "seconds": 120}, {"file": "c", "seconds": 240}
-      ]}
-      `,
-  )
-  for (name, pieces) in [("a", a), ("b", b), ("c", c)] {
-    Publisher.publish(name, 4096 * Int(pieces))
-  }
-}
-
-fn patient_fetch(patience: Duration) -> Text {
-  "fetch course home --source get --piece-kib 4 --patience {patience}"
-}
-
 test "a refused lesson holds up neither a later one nor a revision" with scenarios {
   with_tool(() => {
     list_abc()
@@ -399,8 +518,6 @@ test "wherever a tunnel begins and ends, the pieces arrive in study order" with 
     expect Publisher.take_pieces() == ["sheet 0", "one 0", "one 1", "one 2", "two 0", "two 1"]
   })
 }
-
-fn take_requests() -> Text { Publisher.take_requests().join(", ") }
 
 test "a passed-over lesson that's answered has its place again, and a fresh count" with scenarios {
   with_tool(() => {
@@ -563,40 +680,6 @@ test "a fetch waits a moment for one that's ending" with scenarios {
   })
 }
 
-// Compares the disk with what was published, without the program's own checks.
-fn expect_honest_disk() {
-  for name in names {
-    revisions = Publisher.revisions.get(name) else panic("it isn't published")
-    finished = read_file_bytes("home/finished/{name}")
-    if finished is some(bytes) { expect revisions.has(bytes) }
-
-    recorded = record.decode(read_file_bytes("home/records/{name}") else continue) else continue
-    number = recorded.inventory.layout.edition.revision[1..].to_int() else panic("it's r1 or r2")
-    on_disk = read_file_bytes("home/partial/{name}") else finished
-    for range in recorded.inventory.ranges() {
-      expected = revisions[number - 1][range.start..range.end]
-      if on_disk is some(bytes) {
-        expect bytes[range.start..range.end] == expected
-      } else {
-        expect contents_of("set-aside/1/{name}") == revisions[number - 1]
-      }
-    }
-  }
-}
-
-fn last_minutes(output: Str) -> Int {
-  line = output.lines().last() else return 0
-  line.cut(' ').0.to_int() else panic("it begins with the minutes")
-}
-
-// Fetches the rest, and checks that it all outlasts a power cut.
-fn expect_recovery() {
-  expect run_fetch().exit_code == 0
-  power_loss()
-  expect_honest_disk()
-  expect_whole_course()
-}
-
 test "whatever fails, what was reported stays ready, and at most one piece is fetched twice"
     with scenarios {
   set_time_limit(120s)
@@ -642,14 +725,6 @@ test "whatever fails while a changed file is mended, the changed one is kept" wi
   })
 }
 
-// Damages the second piece of a file, and leaves its size and time alone.
-fn rot(path: Str) {
-  main_host().edit_disk(disk => {
-    edit bytes = disk.files.get(path) else panic("no file")
-    bytes[4100] = 0
-  })
-}
-
 test "whatever fails, a piece that was reported as damaged never counts again" with scenarios {
   set_time_limit(120s)
   with_tool(() => {
@@ -685,20 +760,6 @@ test "two fetches and a status can run at once" with scenarios {
     expect Publisher.take_pieces().size == 6
     expect_whole_course()
   })
-}
-
-// Runs a fetch, and calls `act` just before one of its file operations. The test is run once for
-// each of them. `act`'s result is none in the last runs, where the fetch ends first.
-fn fetch_and_meanwhile<T>(
-  options: Str = "",
-  max_operations: Int,
-  act: concurrent fn() -> T,
-) -> (CommandResult, T?) {
-  operation = each(1..=max_operations)
-  (fetched, acted) =
-    sim.pause_at_file_operation(operation, 1m, () => run_fetch(options), _ => act())
-  if operation == max_operations { expect acted is none }  // So no operation was left out.
-  (fetched, acted)
 }
 
 test "a change that's made while a finished file is rechecked isn't overlooked" with scenarios {
@@ -737,8 +798,6 @@ test "whenever another program writes in a partial file, the finished lesson is 
     expect_whole_course()
   })
 }
-
-fn bookmark_at(place: Str) -> CommandResult { run_command("bookmark course home {place}") }
 
 test "a bookmark needs no folder or signal, and moves either way" with scenarios {
   with_tool(() => {
@@ -879,10 +938,6 @@ test "a fetch goes from my bookmark, whatever is behind me or becomes of the lis
   })
 }
 
-fn totals(minutes: [Int]) -> Text {
-  minutes.map(count => "{count.with_noun("minute", "minutes")} ready\n").join("")
-}
-
 test "what I do to studied files costs nothing, and they keep their intact pieces" with scenarios {
   with_tool(() => {
     expect run_fetch().exit_code == 0
@@ -933,16 +988,6 @@ test "a bookmark that can't be used gets one warning, and is left alone" with sc
     expect contents_of("bookmark") == saved
     expect_whole_course()
   })
-}
-
-// Starts a fetch whose requests each take ten seconds, and waits until that many have been made.
-fn fetch_until_request(count: Int, patience: Duration = 30m, options: Str = "") -> HostProcess {
-  _ = take_requests()
-  Publisher.slow_down(10s)
-  fetching = start_command("{patient_fetch(patience)} {options}")
-  wait(1s)
-  while Publisher.requests.size < count and fetching.exit_code() is none { wait(2s) }
-  fetching
 }
 
 test "a fetch follows my bookmark forward and back, and prints each new total" with scenarios {
@@ -1163,8 +1208,6 @@ test "a running fetch doesn't read the list again, even for a new bookmark" with
       == "\"two\": not a lesson in the list, so the bookmark there is ignored\n"
   })
 }
-
-const ignoring = "--ignore-revisions"
 
 test "only fetch has --ignore-revisions" with scenarios {
   with_tool(() => {
@@ -1414,17 +1457,6 @@ test "whatever fails, revisions that are ignored cost me nothing" with scenarios
   })
 }
 
-// Fetches until the signal is lost after so many pieces, and returns those.
-fn fetch_pieces(count: Int) -> List<Text> {
-  Publisher.lose_signal_after(count)
-  expect run_fetch().exit_code == 1
-  Publisher.regain_signal()
-  _ = take_requests()
-  Publisher.take_pieces()
-}
-
-fn contents_of(path: Str) -> List<u8> { read_file_bytes("home/{path}") else panic("it's missing") }
-
 test "a lesson that I put back, or a halfway backup, doesn't stop the fetch" with scenarios {
   with_tool(() => {
     _ = fetch_pieces(2)
@@ -1443,27 +1475,6 @@ test "a lesson that I put back, or a halfway backup, doesn't stop the fetch" wit
     expect read_file_bytes("home/partial/one") is none
     expect_whole_course()
   })
-}
-
-// What I may put in finished/, and whether it has all of the lesson.
-table CopyKind  | is_intact: Bool {
-  exact         | true
-  added_to      | true
-  changed_early | false
-  changed_late  | false
-  cut_short     | false
-  empty         | false
-}
-
-fn CopyKind.of(self, lesson: [u8]) -> List<u8> {
-  match self {
-    :exact => copy lesson
-    :added_to => concat([lesson, "my notes"])
-    :changed_early => concat(["my notes", lesson[8..]])
-    :changed_late => concat([lesson[..lesson.size - 8], "my notes"])
-    :cut_short => copy lesson[..lesson.size - 1]
-    :empty => []
-  }
 }
 
 // An intact copy is where I put it, any other is set aside, and the lesson is there either way.
