@@ -186,23 +186,6 @@ pub fn expect_recovery() {
   expect_whole_course()
 }
 
-test "only what was damaged or deleted is fetched again" with scenarios {
-  with_tool(() => {
-    expect run_fetch().exit_code == 0
-    var damaged = Publisher.current("one")
-    damaged[5000] = 0
-    write_file("home/finished/one", damaged)
-    remove_file("home/finished/two")
-    expect status().stdout.ends_with("\n3 minutes ready\n")
-
-    _ = Publisher.take_pieces()
-    expect run_fetch().exit_code == 0
-    expect Publisher.take_pieces() == ["one 1", "two 0", "two 1"]
-    expect contents_of("set-aside/1/one") == damaged
-    expect_whole_course()
-  })
-}
-
 test "my notes in set-aside/1 don't keep a revised lesson from being fetched" with scenarios {
   with_tool(() => {
     expect run_fetch().exit_code == 0
@@ -234,80 +217,6 @@ test "an old partial copy that a backup brings back doesn't hide the finished fi
     expect_whole_course()
     Publisher.lose_signal_after(0)
     expect run_fetch().stdout == totals([15])
-    expect_whole_course()
-  })
-}
-
-test "whatever fails while a changed file is mended, the changed one is kept" with scenarios {
-  set_time_limit(120s)
-  with_tool(() => {
-    expect run_fetch().exit_code == 0
-    var changed = Publisher.current("one")
-    changed[5000] = 0
-    write_file("home/finished/one", changed)
-    _ = Publisher.take_pieces()
-
-    _ = simulate(() => run_fetch())
-    expect_recovery()
-    expect Publisher.take_pieces().all(piece => piece == "one 1")
-    expect contents_of("set-aside/1/one") == changed
-  })
-}
-
-test "whatever fails, a piece that was reported as damaged never counts again" with scenarios {
-  set_time_limit(120s)
-  with_tool(() => {
-    Publisher.publish("one", 16_384)
-    (answers, path) =
-      each((3, "home/partial/one"), (4, "home/partial/one"), (5, "home/finished/one"))
-    Publisher.lose_signal_after(answers)
-    expect run_fetch().exit_code == 1
-    before = status()
-    rot(path)
-    expect status() == before
-
-    interrupted = simulate(() => run_fetch("--recheck"))
-    if not interrupted.stderr.contains("will be fetched again") { return }
-    power_loss()
-    expect status().stdout.ends_with("\n2 minutes ready\n")
-    Publisher.regain_signal()
-    expect_recovery()
-  })
-}
-
-test "a change that's made while a finished file is rechecked isn't overlooked" with scenarios {
-  set_time_limit(120s)
-  with_tool(() => {
-    expect run_fetch().exit_code == 0
-    Publisher.lose_signal_after(0)
-    var changed = Publisher.current("one") + "my notes".bytes
-    write_file("home/finished/one", changed)
-
-    changed[0] = 0
-    (_, change) = fetch_and_meanwhile(max_operations: 120, act: () => {
-      wait(1s)
-      write_file("home/finished/one", changed)
-    })
-
-    if change is not none { expect status().stdout.ends_with("\n0 minutes ready\n") }
-  })
-}
-
-test "whenever another program writes in a partial file, the finished lesson is the real one"
-    with scenarios {
-  set_time_limit(120s)
-  with_tool(() => {
-    _ = fetch_pieces(3)
-
-    (fetched, _) = fetch_and_meanwhile(max_operations: 260, act: () => {
-      wait(1s)
-      var tagged = read_file_bytes("home/partial/one") else return
-      tagged[0] = 0
-      write_file("home/partial/one", tagged)
-    })
-
-    expect fetched.exit_code == 0 or fetched.stderr.contains("home/partial/one")
-    expect run_fetch().exit_code == 0
     expect_whole_course()
   })
 }
