@@ -1,10 +1,9 @@
 // What the tests in scenarios/ share. They run the real main on a simulated machine, and each file
 // there has one subject. A helper that only one subject needs is at the top of its file.
 import sim
-import tasks
 import server/scenarios {
-  CommandResult, HostProcess, check_all_or_nothing, check_concurrent, main_host, power_loss,
-  read_file, read_file_bytes, remove_file, run_command, start_command, wait, write_file,
+  CommandResult, HostProcess, main_host, power_loss, read_file_bytes, run_command, start_command,
+  wait, write_file,
 }
 import ./record
 import ./publisher { FakePublisher, Publisher }
