@@ -1,8 +1,10 @@
 // Stored pieces that are changed or deleted, between fetches or during one.
-import server/scenarios { power_loss, read_file_bytes, remove_file, wait, write_file }
+import server/scenarios {
+  CommandResult, power_loss, read_file_bytes, remove_file, run_command, wait, write_file,
+}
 import ../main {
   contents_of, expect_recovery, expect_whole_course, fetch_and_meanwhile, fetch_pieces, rot,
-  run_fetch, status, with_tool,
+  run_fetch, status, take_requests, totals, with_tool,
 }
 import ../publisher { FakePublisher, Publisher }
 
@@ -96,5 +98,49 @@ test "whenever another program writes in a partial file, the finished lesson is 
     expect fetched.exit_code == 0 or fetched.stderr.contains("home/partial/one")
     expect run_fetch().exit_code == 0
     expect_whole_course()
+  })
+}
+
+test "a late worksheet, an empty lesson, my notes and a withdrawn file each count as they should"
+    with scenarios {
+  with_tool(() => {
+    write_file(
+      "course",
+      `
+        {"lessons": [
+          {"file": "a", "seconds": 90, "worksheets": ["w"]},
+          {"file": "e", "seconds": 600},
+          {"file": "b", "seconds": 30}
+        ]}
+        `,
+    )
+    for (name, size) in [("a", 12_288), ("e", 0), ("b", 4)] { Publisher.publish(name, Size(size)) }
+    first = run_fetch()
+    expect first.exit_code == 1 and first.stdout == totals([0])
+    expect first.stderr.contains("left for another time")
+
+    Publisher.publish("w", 4)
+    expect run_fetch() == CommandResult { stdout: totals([0, 2]) }
+
+    lesson = Publisher.current("a")
+    write_file("home/finished/a", concat([lesson[..4096], "my notes", lesson[4104..]]))
+    write_file("home/bookmark", "my notes\n")
+    expect status() == CommandResult {
+      stdout: """
+        finished/w: complete
+        finished/a: bytes 0-4095, 8192-12287 of 12288; 0:30 of 1:30 ready
+        finished/e: complete; 0:00 of 10:00 ready
+        finished/b: complete; 0:00 of 0:30 ready
+        0 minutes ready
+
+        """,
+      stderr: "the bookmark is damaged, so it's ignored\n",
+    }
+
+    Publisher.withdraw("b")
+    _ = take_requests()
+    mended = run_command("fetch course home --source get --patience 0s")
+    expect mended.exit_code == 1 and mended.stdout == totals([0, 2])
+    expect mended.stderr.contains("set-aside/1") and take_requests() == "a 1, w?, e?, b?"
   })
 }

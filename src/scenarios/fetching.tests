@@ -36,6 +36,14 @@ test "a course list that's missing or wrong is refused" with scenarios {
   })
 }
 
+test "a misspelled field in the list is named" with scenarios {
+  with_tool(() => {
+    write_file("course", `{"lessons": [{"file": "one", "seconds": 600, "worksheet": ["sheet"]}]}`)
+    refused = status()
+    expect refused.exit_code == 2 and refused.stdout == "" and refused.stderr.contains("worksheet")
+  })
+}
+
 test "names that differ only in case are refused, and no file is made or changed" with scenarios {
   with_tool(() => {
     write_file("course", `{"lessons":[{"file":"one","seconds":60},{"file":"One","seconds":60}]}`)

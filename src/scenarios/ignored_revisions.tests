@@ -156,6 +156,32 @@ test "a changed lesson is set aside, and keeps its intact pieces when its revisi
   })
 }
 
+test "a lesson that's revised at every request keeps its first piece only with the option"
+    with scenarios {
+  with_tool(() => {
+    write_file(
+      "course",
+      `{"lessons": [{"file": "a", "seconds": 600}, {"file": "b", "seconds": 600}]}`,
+    )
+    Publisher.publish("b", 4)
+    for answers in 0..10 { Publisher.revise_after(answers, "a", 8192) }
+    expect run_fetch(ignoring)
+      == CommandResult { exit_code: 1, stdout: totals([0, 5]), stderr: kept_message("a") }
+    expect status() == CommandResult {
+      stdout: """
+        partial/a: bytes 0-4095 of 8192; 5:00 of 10:00 ready
+        finished/b: complete; 0:00 of 10:00 ready
+        5 minutes ready
+
+        """,
+    }
+
+    at_home = run_fetch()
+    expect at_home.exit_code == 1 and at_home.stdout == totals([5, 0, 5, 0])
+    expect at_home.stderr.ends_with("left for another time, since it keeps being revised\n")
+  })
+}
+
 test "an ignored revision ends a file's passing over, and counts as a piece for the others"
     with scenarios {
   with_tool(() => {
