@@ -62,13 +62,13 @@ fn parse_time(time: Str) -> u32? {
 // Returns none if the bookmark's lesson isn't in the list.
 pub fn Bookmark.remainder(self, course: Course) -> Remainder? {
   claim (result is none) == every lesson in course.lessons { lesson.file != @lesson }
-  claim if result is some(left) {
+  claim if result is some(remainder) {
     any position, lesson in course.lessons {
       lesson.file == @lesson
         and if @seconds >= lesson.seconds {
-          left.course.lessons == course.lessons[position + 1..] and left.at == 0
+          remainder.course.lessons == course.lessons[position + 1..] and remainder.at == 0
         } else {
-          left.course.lessons == course.lessons[position..] and left.at == @seconds
+          remainder.course.lessons == course.lessons[position..] and remainder.at == @seconds
         }
     }
   }
@@ -85,8 +85,8 @@ pub fn Bookmark.remainder(self, course: Course) -> Remainder? {
 
 // With no bookmark that can be used, the whole course is left. It warns of one that can't.
 pub fn Saved.remainder(self, course: Course) -> Remainder {
-  claim if self is :intact(bookmark, _) and bookmark.remainder(course) is some(left) {
-    result == left
+  claim if self is :intact(bookmark, _) and bookmark.remainder(course) is some(remainder) {
+    result == remainder
   } else {
     result.course == course and result.at is none
   }
@@ -95,7 +95,7 @@ pub fn Saved.remainder(self, course: Course) -> Remainder {
     :absent => {}
     :damaged => Log.line("the bookmark is damaged, so it's ignored")
     :intact(bookmark, _) => {
-      if bookmark.remainder(course) is some(left) { return left }
+      if bookmark.remainder(course) is some(remainder) { return remainder }
       Log.line("{bookmark.lesson}: not a lesson in the list, so the bookmark there is ignored")
     }
   }

@@ -14,8 +14,8 @@ const abc = Course {
 }
 
 fn left_after(lesson: FileName, seconds: u32) -> (Text, u32?) {
-  left = Bookmark { lesson, seconds }.remainder(abc) else panic("it isn't listed")
-  (left.course.files().join(" "), left.at)
+  remainder = Bookmark { lesson, seconds }.remainder(abc) else panic("it isn't listed")
+  (remainder.course.files().join(" "), remainder.at)
 }
 
 test "what's left begins at my lesson, and has every file that it still requires" {

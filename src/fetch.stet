@@ -20,19 +20,19 @@ pub data Job {
   source: Source,
   piece_size: PieceSize,
   patience: Duration,
-  rereads: Bool,
+  recheck: Bool,
   ignores_revisions: Bool,
 }
 
 // A source that named a new revision in every answer would otherwise keep one file going forever.
 const max_restarts = 3
 
-// `followed` is the bookmark that `left` was worked out from. It's none while one is yet to be
+// `followed` is the bookmark that `remainder` was worked out from. It's none while one is yet to be
 // followed.
 type Fetcher {
   job: Job,
   followed: Saved? = none,
-  left: Remainder,
+  remainder: Remainder,
   stock: Stock = Stock {},
   fillings: Map<Text, Filling> = Map(),
   agenda: Agenda = Agenda(),
@@ -52,11 +52,11 @@ type Fetcher {
 
   // A file that's behind the learner isn't waiting for a check, or for its turn as a probe.
   claim every name: FileName {
-    if @agenda.has_check(name) or @refusals.files.has(name) { @left.course.names(name) }
+    if @agenda.has_check(name) or @refusals.files.has(name) { @remainder.course.names(name) }
   }
 
   // What's left is a part of the course.
-  claim every lesson in @left.course.lessons { @job.course.has_lesson(lesson.file) }
+  claim every lesson in @remainder.course.lessons { @job.course.has_lesson(lesson.file) }
 
   // While revisions are ignored, no file is waiting for a check.
   claim every name: FileName { not (@job.ignores_revisions and @agenda.has_check(name)) }
@@ -99,8 +99,8 @@ pub fn run(take job: Job) -> Bool {
   claim never uses io.rename_new except [Fetcher.attempt, Fetcher.take_stock]
 
   _lock = job.shelf.take_over()
-  left = Remainder { course: job.course }
-  var fetcher = Fetcher { job, left, refusals: Refusals([]) }
+  remainder = Remainder { course: job.course }
+  var fetcher = Fetcher { job, remainder, refusals: Refusals([]) }
   fetcher.fetch_all()
 }
 
@@ -122,7 +122,7 @@ fn Fetcher.follow_bookmark(edit self) {
   var saved = bookmark.read(@job.shelf)
   while @followed != saved {
     @move_to(saved)
-    needed = @left.course.files()
+    needed = @remainder.course.files()
     for name in needed {
       if @stock.files.has(name) { continue }
       @take_stock(name) catch io.Error(error) { @forgive(name, error) }
@@ -139,13 +139,13 @@ fn Fetcher.follow_bookmark(edit self) {
 // Forgets all about the files that are behind the learner, who is free to change them.
 fn Fetcher.move_to(edit self, saved: Saved) {
   claim identical(@job, old @job) and @followed == saved
-  claim any Saved.remainder(given, course) returned left {
-    given == saved and course == @job.course and left == @left
+  claim any Saved.remainder(given, course) returned remainder {
+    given == saved and course == @job.course and remainder == @remainder
   }
 
   @followed = saved
-  @left = saved.remainder(@job.course)
-  files = @left.course.files()
+  @remainder = saved.remainder(@job.course)
+  files = @remainder.course.files()
   needed = Set.of(files)
   @restarts.retain((name, _) => needed.has(name))
   @given_up.retain(name => needed.has(name))
@@ -179,22 +179,22 @@ fn Fetcher.forget(edit self, name: Str) {
 }
 
 fn Fetcher.take_stock(edit self, name: FileName) {
-  proved require not @stock.files.has(name) and @left.course.names(name)
+  proved require not @stock.files.has(name) and @remainder.course.names(name)
   claim before io.rename_new(from, to, durable) {
     durable and (old @job.shelf).is_move_of(name, from, to)
   }
 
   claim every other, _ in @stock.files { other == name or (old @stock).files.has(other) }
   claim if @stock.files.get(name) is some(stored) {
-    any recovery.recover(shelf, file, rereads) returned some(found) {
+    any recovery.recover(shelf, file, recheck) returned some(found) {
       shelf == @job.shelf
         and file == name
-        and rereads == @job.rereads
+        and recheck == @job.recheck
         and identical(found.inventory, stored)
     }
   }
 
-  recovered = recovery.recover(@job.shelf, name, @job.rereads) else return
+  recovered = recovery.recover(@job.shelf, name, @job.recheck) else return
   @stock.files[name] = recovered.inventory
   if recovered.filling is some(filling) { @fillings[name] = filling }
   @finish_if_complete(name)
@@ -204,7 +204,7 @@ fn Fetcher.take_stock(edit self, name: FileName) {
 }
 
 fn Fetcher.wanted(self) -> FileName? {
-  @refusals.next_file(@stock, @left.course.lessons, @given_up)
+  @refusals.next_file(@stock, @remainder.course.lessons, @given_up)
 }
 
 fn Fetcher.fetch_all(edit self) -> Bool {
@@ -213,14 +213,17 @@ fn Fetcher.fetch_all(edit self) -> Bool {
     if step is :piece(name) { fetcher.wanted() == name }
   }
 
-  claim if succeeds and result { @stock.has_all(@left.course.lessons) }
+  claim if succeeds and result { @stock.has_all(@remainder.course.lessons) }
 
   loop {
     @follow_bookmark()
     asked_at = Clock.monotonic()
     @refusals.note_time(asked_at)
     step = @agenda.next(@wanted()) else {
-      if @stock.next_file(@left.course.lessons, @given_up) is none { return @given_up.is_empty() }
+      if @stock.next_file(@remainder.course.lessons, @given_up) is none {
+        return @given_up.is_empty()
+      }
+
       if not pause() { return false }  // Only passed-over files are left.
       continue
     }
@@ -250,7 +253,7 @@ fn Fetcher.fetch_all(edit self) -> Bool {
 // Returns whether nothing was left to do, since the bookmark has just moved past it.
 fn Fetcher.stop(edit self) -> Bool {
   @follow_bookmark()
-  if @agenda.is_empty() and @stock.next_file(@left.course.lessons, @given_up) is none {
+  if @agenda.is_empty() and @stock.next_file(@remainder.course.lessons, @given_up) is none {
     return @given_up.is_empty()
   }
 
@@ -277,14 +280,14 @@ fn Fetcher.handle_silence(edit self, step: Step, reason: Str, asked_at: Monotoni
   }
 
   // No probe is about a file that's behind the learner.
-  claim before Source.ask(_, other, _, _) { (old @left).course.names(other) }
+  claim before Source.ask(_, other, _, _) { (old @remainder).course.names(other) }
 
   // A refused file can't go ahead of the others again until they've had a piece.
-  claim if succeeds and result and step is :piece(name) and @left.course.names(name) {
+  claim if succeeds and result and step is :piece(name) and @remainder.course.names(name) {
     @refusals.passed_over.get(name)?.pieces_left != 0
   }
 
-  is_needed = @left.needs(step.file())
+  is_needed = @remainder.needs(step.file())
   if is_needed { @agenda.note_silence(step) }
   is_known_refusal = step is :piece(_) and @refusals.passed_over.has(step.file())
   if @silent_since is none and not is_known_refusal {
@@ -340,17 +343,17 @@ spec fn Fetcher.was_answer_ignored(self, name: Str) -> Bool {
 
 // Returns how the source failed, if it did.
 fn Fetcher.attempt(edit self, step: Step) -> source.Failure? {
-  proved require @left.course.names(step.file())
+  proved require @remainder.course.names(step.file())
   proved require if step is :piece(name) { not @stock.is_complete(name) }
   proved require if @job.ignores_revisions { step is :piece(_) }
 
   // While revisions are ignored, no answer costs a lesson's piece, a whole file or a ready minute.
   claim if old @job.ignores_revisions { @stock.keeps_all_of(old @stock, @job.course) }
   claim if old @job.ignores_revisions {
-    @stock.ready_minutes(@left) >= (old @stock).ready_minutes(old @left)
+    @stock.ready_minutes(@remainder) >= (old @stock).ready_minutes(old @remainder)
   } by {
     if @job.ignores_revisions {
-      study.kept_pieces_keep_minutes(old @stock, @stock, @job.course, @left)
+      study.kept_pieces_keep_minutes(old @stock, @stock, @job.course, @remainder)
     }
   }
 
@@ -505,10 +508,10 @@ fn Fetcher.give_up(edit self, name: Str, reason: LogLine) {
 
 fn Fetcher.report_minutes(edit self) {
   claim before Console.print(line) {
-    line == status.total_line((old @stock).ready_minutes(old @left))
+    line == status.total_line((old @stock).ready_minutes(old @remainder))
   }
 
-  minutes = @stock.ready_minutes(@left)
+  minutes = @stock.ready_minutes(@remainder)
   if @reported_minutes != minutes { Console.print(status.total_line(minutes)) }
   @reported_minutes = minutes
 }

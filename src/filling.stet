@@ -234,14 +234,14 @@ fn find_whole(shelf: Shelf, name: Str, layout: Layout) -> Survey? {
     found.inventory.is_complete() and was_found_whole(shelf, name, layout, found.place)
   }
 
-  found = try survey.survey(shelf, name, rereads: true)
+  found = try survey.survey(shelf, name, recheck: true)
   correct_record(shelf, name, found)
   if found.inventory.layout == layout and found.inventory.is_complete() { found } else { none }
 }
 
 // Every piece was read back from the file in that place, and is what was fetched of this revision.
 spec fn was_found_whole(shelf: Shelf, name: Str, layout: Layout, place: Place) -> Bool {
-  any survey.survey(shelf: home, name: file, rereads: again) returned some(found) {
+  any survey.survey(shelf: home, name: file, recheck: again) returned some(found) {
     home == shelf
       and file == name
       and again

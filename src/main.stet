@@ -86,7 +86,7 @@ fn run(command: Command) -> u8 {
         source: Source { program: options.source.setting(), timeout: options.timeout },
         piece_size: options.piece_kib * 1024,
         patience: options.patience,
-        rereads: options.recheck,
+        recheck: options.recheck,
         ignores_revisions: options.ignore_revisions,
       }
 
@@ -95,8 +95,8 @@ fn run(command: Command) -> u8 {
     :status(list, folder, options) => {
       listed = read_course(list.path())
       shelf = Shelf { folder: folder.path() }
-      left = bookmark.read(shelf).remainder(listed)
-      Console.print(status.report(listed, left, shelf, options.recheck))
+      remainder = bookmark.read(shelf).remainder(listed)
+      Console.print(status.report(listed, remainder, shelf, options.recheck))
       0
     }
     :bookmark(list, folder, lesson, time) => {

@@ -16,7 +16,7 @@ import ./survey { Survey, read_piece, was_surveyed }
 pub data Recovered { inventory: Inventory, filling: Filling? }
 
 // Returns none if nothing is known of the file.
-pub fn recover(shelf: Shelf, name: Str, rereads: Bool) -> Recovered? {
+pub fn recover(shelf: Shelf, name: Str, recheck: Bool) -> Recovered? {
   claim if succeeds and result is some(recovered) {
     if recovered.filling is some(resumed) {
       resumed.fills(shelf, name, recovered.inventory)
@@ -26,17 +26,17 @@ pub fn recover(shelf: Shelf, name: Str, rereads: Bool) -> Recovered? {
   }
 
   // Apart from a piece that's stored afresh, it goes on with just what the survey found.
-  claim before Filling.resume(_, _, inventory) { was_surveyed(shelf, name, rereads, inventory) }
+  claim before Filling.resume(_, _, inventory) { was_surveyed(shelf, name, recheck, inventory) }
   claim before filling.renew_record(_, _, _, inventory, _) {
-    was_surveyed(shelf, name, rereads, inventory)
+    was_surveyed(shelf, name, recheck, inventory)
   }
 
   claim if succeeds and result is some(recovered) and recovered.filling is none {
-    was_surveyed(shelf, name, rereads, recovered.inventory)
+    was_surveyed(shelf, name, recheck, recovered.inventory)
   }
 
   shelf.complete_move(name)
-  found = try survey.survey(shelf, name, rereads)
+  found = try survey.survey(shelf, name, recheck)
   if found.place is :finished and found.inventory.is_complete() {
     filling.keep_finished(shelf, name, found)
     return Recovered { inventory: found.inventory, filling: none }

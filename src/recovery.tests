@@ -6,8 +6,8 @@ import ./samples { contents, piece_of, piece_size }
 
 with Fs, Disk, FileInfo, FileControl = FakeDisk.new()
 
-fn recovered_pieces(rereads: Bool = false) -> List<Int> {
-  (recover(home(), "a", rereads) else panic("nothing is known")).inventory.digests.keys().sorted()
+fn recovered_pieces(recheck: Bool = false) -> List<Int> {
+  (recover(home(), "a", recheck) else panic("nothing is known")).inventory.digests.keys().sorted()
 }
 
 // The file as it should be with just these pieces.
@@ -90,7 +90,7 @@ test "a finished file that was changed is set aside, and its good pieces are use
   fill_and_finish()
   io.open_to_write("home/finished/a").write_at(5000, "my notes")
   changed = io.read("home/finished/a")
-  expect recovered_pieces(rereads: true) == [0, 2]
+  expect recovered_pieces(recheck: true) == [0, 2]
   expect io.read("home/partial/a") == with_holes([0, 2])
   expect io.read("home/set-aside/1/a") == changed and not io.exists("home/finished/a")
 }
@@ -115,10 +115,10 @@ test "an intact finished file stays and counts, whatever partial/ has under its 
     else => io.save("home/partial/a", with_holes([0, 1, 2].filter(_ => each(false, true))))
   }
 
-  rereads = each(false, true)
-  found = survey.survey(home(), "a", rereads) else panic("nothing is known")
+  recheck = each(false, true)
+  found = survey.survey(home(), "a", recheck) else panic("nothing is known")
   expect found.place is :finished and found.inventory.is_complete()
-  expect recovered_pieces(rereads) == [0, 1, 2]
+  expect recovered_pieces(recheck) == [0, 1, 2]
   expect io.read("home/finished/a") == finished and not io.exists("home/partial/a")
 }
 

@@ -7,35 +7,35 @@ import ./study { Stock }
 import ./survey { Place, was_surveyed }
 
 // Returns a line for each file of the course, and then the total.
-pub fn report(course: Course, left: Remainder, shelf: Shelf, rereads: Bool) -> Text {
+pub fn report(course: Course, remainder: Remainder, shelf: Shelf, recheck: Bool) -> Text {
   claim never uses files except [files.read]
 
   // The total is worked out for what's left, from what the surveys found and nothing else.
   claim before Stock.ready_minutes(stock, counted) {
-    counted == left
-      and every name, stored in stock.files { was_surveyed(shelf, name, rereads, stored) }
+    counted == remainder
+      and every name, stored in stock.files { was_surveyed(shelf, name, recheck, stored) }
   }
 
   // Nothing is read of a file that's behind the learner.
-  claim before survey.survey(_, name, _) { left.course.names(name) }
+  claim before survey.survey(_, name, _) { remainder.course.names(name) }
 
   claim if succeeds {
     any Stock.ready_minutes(_, _) returned minutes { result.ends_with(total_line(minutes)) }
   }
 
-  needed = left.course.files()
+  needed = remainder.course.files()
   var stock = Stock {}, places = Map<Text, Place>()
   for name in needed {
-    found = survey.survey(shelf, name, rereads) else continue
+    found = survey.survey(shelf, name, recheck) else continue
     stock.files[name] = found.inventory
     places[name] = found.place
   }
 
-  ready = stock.ready_ahead(left)
+  ready = stock.ready_ahead(remainder)
   var times = Map<Text, Text>()
-  for position, lesson in left.course.lessons {
+  for position, lesson in remainder.course.lessons {
     seconds = if position < ready.size { ready[position] } else { 0 }
-    times[lesson.file] = if position == 0 and left.at is some(at) {
+    times[lesson.file] = if position == 0 and remainder.at is some(at) {
       "; at {clock_time(at)}; {ready_time(seconds, Int(lesson.seconds) - at)}"
     } else {
       "; {ready_time(seconds, lesson.seconds)}"
@@ -57,12 +57,13 @@ pub fn report(course: Course, left: Remainder, shelf: Shelf, rereads: Bool) -> T
     lines.add("{times.get(name) else ""}\n")
   }
 
-  lines + total_line(stock.ready_minutes(left))
+  lines + total_line(stock.ready_minutes(remainder))
 }
 
 // The line that the report ends with.
-pub fn total(left: Remainder, shelf: Shelf) -> Text {
-  report(left.course, left, shelf, false).lines().last() else panic("a report has a total")
+pub fn total(remainder: Remainder, shelf: Shelf) -> Text {
+  report(remainder.course, remainder, shelf, false).lines().last()
+    else panic("a report has a total")
 }
 
 pub fn total_line(minutes: Int) -> Text { "{minutes.with_noun("minute", "minutes")} ready" }

@@ -42,8 +42,8 @@ fn report_at(lesson: Str, seconds: u32) -> Text {
     ],
   }
 
-  left = Bookmark { lesson, seconds }.remainder(course) else panic("it isn't listed")
-  report(course, left, home(), true)
+  remainder = Bookmark { lesson, seconds }.remainder(course) else panic("it isn't listed")
+  report(course, remainder, home(), true)
 }
 
 test "what's behind me is studied and isn't read, and my lesson gives what's left of it" {

@@ -78,43 +78,43 @@ pub fn Stock.ready_by_lesson(self, lessons: [Lesson]) -> List<Int> {
 }
 
 // The same for the lessons that are left, less the time that the learner has studied in the first.
-pub fn Stock.ready_ahead(self, left: Remainder) -> List<Int> {
-  claim result.size <= left.course.lessons.size
-  claim every position in 0..left.course.lessons.size {
-    @can_reach(left.course.lessons, position) == (position < result.size)
+pub fn Stock.ready_ahead(self, remainder: Remainder) -> List<Int> {
+  claim result.size <= remainder.course.lessons.size
+  claim every position in 0..remainder.course.lessons.size {
+    @can_reach(remainder.course.lessons, position) == (position < result.size)
   }
 
   claim every position, seconds in result {
-    studied = if position == 0 { left.at else 0 } else { 0 }
-    seconds == max(@unbroken_share(left.course.lessons[position]) - studied, 0)
+    studied = if position == 0 { remainder.at else 0 } else { 0 }
+    seconds == max(@unbroken_share(remainder.course.lessons[position]) - studied, 0)
   }
 
   // No time is promised that's before the bookmark.
-  claim if not result.is_empty() and left.at is some(at) {
-    result[0] == 0 or at + result[0] <= left.course.lessons[0].seconds
+  claim if not result.is_empty() and remainder.at is some(at) {
+    result[0] == 0 or at + result[0] <= remainder.course.lessons[0].seconds
   }
 
-  var ready = @ready_by_lesson(left.course.lessons)
-  if not ready.is_empty() and left.at is some(at) { ready[0] = max(ready[0] - at, 0) }
+  var ready = @ready_by_lesson(remainder.course.lessons)
+  if not ready.is_empty() and remainder.at is some(at) { ready[0] = max(ready[0] - at, 0) }
   ready
 }
 
 // Rounds down, so that it never promises time that isn't there.
-pub fn Stock.ready_minutes(self, left: Remainder) -> Int {
-  claim result * 60 <= @ready_ahead(left).sum() < (result + 1) * 60
+pub fn Stock.ready_minutes(self, remainder: Remainder) -> Int {
+  claim result * 60 <= @ready_ahead(remainder).sum() < (result + 1) * 60
 
-  @ready_ahead(left).sum() / 60
+  @ready_ahead(remainder).sum() / 60
 }
 
 // Whatever becomes of the files that are behind the learner, the minutes are the same.
-pub proof fn studied_files_are_ignored(one: Stock, other: Stock, left: Remainder) {
+pub proof fn studied_files_are_ignored(one: Stock, other: Stock, remainder: Remainder) {
   require every file: Text {
-    if left.course.names(file) { identical(one.files.get(file), other.files.get(file)) }
+    if remainder.course.names(file) { identical(one.files.get(file), other.files.get(file)) }
   }
 
-  claim one.ready_minutes(left) == other.ready_minutes(left)
+  claim one.ready_minutes(remainder) == other.ready_minutes(remainder)
 
-  spec lessons = left.course.lessons
+  spec lessons = remainder.course.lessons
   prove every lesson in lessons {
     one.unbroken_share(lesson) == other.unbroken_share(lesson)
       and one.has_every_byte(lesson.file) == other.has_every_byte(lesson.file)
@@ -125,8 +125,8 @@ pub proof fn studied_files_are_ignored(one: Stock, other: Stock, left: Remainder
     one.can_reach(lessons, position) == other.can_reach(lessons, position)
   }
 
-  spec ours = one.ready_ahead(left)
-  spec theirs = other.ready_ahead(left)
+  spec ours = one.ready_ahead(remainder)
+  spec theirs = other.ready_ahead(remainder)
   prove if ours.size < lessons.size { not one.can_reach(lessons, ours.size) }
   prove if theirs.size < lessons.size { not other.can_reach(lessons, theirs.size) }
 }
@@ -170,13 +170,13 @@ pub proof fn kept_pieces_keep_minutes(
   earlier: Stock,
   later: Stock,
   course: Course,
-  left: Remainder,
+  remainder: Remainder,
 ) {
   require later.keeps_all_of(earlier, course)
-  require every lesson in left.course.lessons { course.has_lesson(lesson.file) }
-  claim later.ready_minutes(left) >= earlier.ready_minutes(left)
+  require every lesson in remainder.course.lessons { course.has_lesson(lesson.file) }
+  claim later.ready_minutes(remainder) >= earlier.ready_minutes(remainder)
 
-  spec lessons = left.course.lessons
+  spec lessons = remainder.course.lessons
   prove every file: Text {
     if earlier.has_every_byte(file) { later.has_every_byte(file) }
   } by {
@@ -193,8 +193,8 @@ pub proof fn kept_pieces_keep_minutes(
     if earlier.can_reach(lessons, position) { later.can_reach(lessons, position) }
   }
 
-  spec before = earlier.ready_ahead(left)
-  spec after = later.ready_ahead(left)
+  spec before = earlier.ready_ahead(remainder)
+  spec after = later.ready_ahead(remainder)
   prove every position, seconds in before { seconds <= after[position] }
   prove before.sum() <= after[..before.size].sum()
 }

@@ -32,8 +32,8 @@ pub data Survey {
 }
 
 // Returns none if there's no file, or no record to say what it holds. The pieces are only read if
-// the file may have been written since its last stamp, or if `rereads` asks for that.
-pub fn survey(shelf: Shelf, name: Str, rereads: Bool) -> Survey? {
+// the file may have been written since its last stamp, or if `recheck` asks for that.
+pub fn survey(shelf: Shelf, name: Str, recheck: Bool) -> Survey? {
   claim never uses files except [files.read]
   claim before io.read(path, _) { path == shelf.record(name) }
   claim before record.decode(log) {
@@ -48,7 +48,7 @@ pub fn survey(shelf: Shelf, name: Str, rereads: Bool) -> Survey? {
   }
 
   claim if succeeds and result is some(found) {
-    any record.decode(_) returned some(recorded) { is_borne_out(found, recorded, rereads) }
+    any record.decode(_) returned some(recorded) { is_borne_out(found, recorded, recheck) }
   }
 
   log = io.read(shelf.record(name)) catch io.Error { reason: :missing, .. } { return none }
@@ -57,30 +57,30 @@ pub fn survey(shelf: Shelf, name: Str, rereads: Bool) -> Survey? {
 
   // This looks in the order that a file moves, so that it finds one that a fetch is finishing.
   partial = open_if_there(shelf.partial(name))
-    else return examine(:finished, try open_if_there(shelf.finished(name)), recorded, rereads)
+    else return examine(:finished, try open_if_there(shelf.finished(name)), recorded, recheck)
 
   // A restored backup can leave a partial file beside the finished one. Then the stamp may be of
   // either, so the pieces are read.
   if recorded.inventory.is_complete()
       and io.stat_no_follow(shelf.finished(name))?.kind == :file
       and open_if_there(shelf.finished(name)) is some(file) {
-    finished = examine(:finished, file, recorded, rereads: true)
+    finished = examine(:finished, file, recorded, recheck: true)
     if finished.inventory.is_complete() { return finished }
   }
 
-  examine(:partial, partial, recorded, rereads)
+  examine(:partial, partial, recorded, recheck)
 }
 
-fn examine(place: Place, take file: io.File, recorded: Record, rereads: Bool) -> Survey {
+fn examine(place: Place, take file: io.File, recorded: Record, recheck: Bool) -> Survey {
   claim if succeeds {
     result.place == place
       and result.file.name == file.name
-      and is_borne_out(result, recorded, rereads)
+      and is_borne_out(result, recorded, recheck)
   }
 
   stamp = Stamp.of(file.stat())
   is_untouched = recorded.stamp == stamp
-  if is_untouched and not rereads {
+  if is_untouched and not recheck {
     return Survey { place, file, inventory: recorded.inventory, stamp, is_at_rest: true }
   }
 
@@ -110,14 +110,14 @@ fn examine(place: Place, take file: io.File, recorded: Record, rereads: Bool) ->
 }
 
 // A survey of this file has found just these pieces.
-pub spec fn was_surveyed(shelf: Shelf, name: Str, rereads: Bool, inventory: Inventory) -> Bool {
-  any survey(shelf: place, name: file, rereads: again) returned some(found) {
-    place == shelf and file == name and again == rereads and identical(found.inventory, inventory)
+pub spec fn was_surveyed(shelf: Shelf, name: Str, recheck: Bool, inventory: Inventory) -> Bool {
+  any survey(shelf: place, name: file, recheck: again) returned some(found) {
+    place == shelf and file == name and again == recheck and identical(found.inventory, inventory)
   }
 }
 
 // A piece is trusted only if it's recorded, and either it was read back or its file is unchanged.
-spec fn is_borne_out(found: Survey, recorded: Record, rereads: Bool) -> Bool {
+spec fn is_borne_out(found: Survey, recorded: Record, recheck: Bool) -> Bool {
   is_unchanged = any io.File.stat(file) returned stat {
     file.name == found.file.name
       and recorded.stamp is some(stamp)
@@ -129,7 +129,7 @@ spec fn is_borne_out(found: Survey, recorded: Record, rereads: Bool) -> Bool {
     and (is_unchanged or not found.is_at_rest)
     and every index, digest in found.inventory.digests {
       recorded.inventory.digests.get(index) == digest
-        and ((is_unchanged and not rereads)
+        and ((is_unchanged and not recheck)
           or was_read_back(found.file, found.inventory.layout, index, digest))
     }
 }

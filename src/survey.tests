@@ -6,7 +6,7 @@ import ./samples { piece_of }
 
 with Fs, Disk, FileInfo, FileControl = FakeDisk.new()
 
-fn look(rereads: Bool = false) -> Survey { survey(home(), "a", rereads) else panic("no survey") }
+fn look(recheck: Bool = false) -> Survey { survey(home(), "a", recheck) else panic("no survey") }
 
 fn time_at(nanoseconds: Int) -> FileTime { FileTime.from_seconds(1_800_000_000, nanoseconds) }
 
@@ -49,7 +49,7 @@ test "rereading finds damage that left the stamp alone" {
   _ = fill([0, 1, 2])
   rot("home/partial/a")
   expect look().lost == 0
-  found = look(rereads: true)
+  found = look(recheck: true)
   expect found.inventory.digests.keys() == [0, 2] and found.lost == 1 and not found.is_at_rest
 }
 
