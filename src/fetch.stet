@@ -39,7 +39,7 @@ type Fetcher {
   refusals: Refusals,
   reported_refusals: Set<Text> = Set(),
   restarts: Map<Text, Int> = Map(),
-  given_up: Set<Text> = Set(),
+  left_for_another_time: Set<Text> = Set(),
   silent_since: MonotonicTime? = none,
   reported_minutes: Int? = none,
 }
@@ -148,7 +148,7 @@ fn Fetcher.move_to(edit self, saved: Saved) {
   files = @remainder.course.files()
   needed = Set.of(files)
   @restarts.retain((name, _) => needed.has(name))
-  @given_up.retain(name => needed.has(name))
+  @left_for_another_time.retain(name => needed.has(name))
   @reported_refusals.retain(name => needed.has(name))
   @agenda.keep_to(files)
   @refusals.keep_to(files)
@@ -204,7 +204,7 @@ fn Fetcher.take_stock(edit self, name: FileName) {
 }
 
 fn Fetcher.wanted(self) -> FileName? {
-  @refusals.next_file(@stock, @remainder.course.lessons, @given_up)
+  @refusals.next_file(@stock, @remainder.course.lessons, @left_for_another_time)
 }
 
 fn Fetcher.fetch_all(edit self) -> Bool {
@@ -220,8 +220,8 @@ fn Fetcher.fetch_all(edit self) -> Bool {
     asked_at = Clock.monotonic()
     @refusals.note_time(asked_at)
     step = @agenda.next(@wanted()) else {
-      if @stock.next_file(@remainder.course.lessons, @given_up) is none {
-        return @given_up.is_empty()
+      if @stock.next_file(@remainder.course.lessons, @left_for_another_time) is none {
+        return @left_for_another_time.is_empty()
       }
 
       if not pause() { return false }  // Only passed-over files are left.
@@ -246,15 +246,18 @@ fn Fetcher.fetch_all(edit self) -> Bool {
       if failure is none { @refusals.count_piece() }
     }
 
-    if failure is some(:no_such_file) { @give_up(step.file(), "the source doesn't have it") }
+    if failure is some(:no_such_file) {
+      @leave_for_another_time(step.file(), "the source doesn't have it")
+    }
   }
 }
 
 // Returns whether nothing was left to do, since the bookmark has just moved past it.
 fn Fetcher.stop(edit self) -> Bool {
   @follow_bookmark()
-  if @agenda.is_empty() and @stock.next_file(@remainder.course.lessons, @given_up) is none {
-    return @given_up.is_empty()
+  if @agenda.is_empty()
+      and @stock.next_file(@remainder.course.lessons, @left_for_another_time) is none {
+    return @left_for_another_time.is_empty()
   }
 
   Log.line("stopping for now; the next fetch goes on from here")
@@ -266,7 +269,8 @@ fn Fetcher.handle_silence(edit self, step: Step, reason: Str, asked_at: Monotoni
   proved require if @job.ignores_revisions { step is :piece(_) }
 
   // Whatever a probe is told, it changes nothing that's stored and doesn't renew the patience.
-  claim identical(@stock, old @stock) and identical(@given_up, old @given_up)
+  claim identical(@stock, old @stock)
+    and identical(@left_for_another_time, old @left_for_another_time)
   claim @silent_since == ((old @silent_since) else asked_at)
 
   // A file is only passed over at its second silence, with an answered probe between the two.
@@ -362,7 +366,7 @@ fn Fetcher.attempt(edit self, step: Step) -> source.Failure? {
     io.rename_new never called
       and Filling.begin never called
       and Filling.store never called
-      and @given_up.has(step.file())
+      and @left_for_another_time.has(step.file())
   }
 
   // No other file is moved.
@@ -422,11 +426,14 @@ fn Fetcher.attempt(edit self, step: Step) -> source.Failure? {
   }
 
   if @keeps_other_revision(name, answer.edition) {
-    @give_up(name, "it's been revised, and --ignore-revisions keeps the pieces that are stored")
+    @leave_for_another_time(
+      name,
+      "it's been revised, and --ignore-revisions keeps the pieces that are stored",
+    )
     return none
   }
 
-  @follow(name, answer.edition)
+  @take_revision(name, answer.edition)
   prove if step is :piece(_) { @fillings.has(name) }
   if edit @fillings.get(name) is some(filling) and filling.store(answer) is some(mark) {
     edit stored = @stock.files.get(name) else panic("a file that has a filling is in stock")
@@ -435,7 +442,7 @@ fn Fetcher.attempt(edit self, step: Step) -> source.Failure? {
 
   @finish_if_complete(name)
   if @restarts.get(name) == max_restarts and not @stock.is_complete(name) {
-    @give_up(name, "it keeps being revised")
+    @leave_for_another_time(name, "it keeps being revised")
   }
 
   none
@@ -452,7 +459,7 @@ fn Fetcher.keeps_other_revision(self, name: Str, edition: Edition) -> Bool {
 }
 
 // Starts the file afresh, unless what's stored is of this revision.
-fn Fetcher.follow(edit self, name: Str, edition: Edition) {
+fn Fetcher.take_revision(edit self, name: Str, edition: Edition) {
   claim if succeeds {
     @stock.files.get(name) is some(stored)
       and stored.layout.edition.revision == edition.revision
@@ -501,9 +508,9 @@ fn Fetcher.finish_if_complete(edit self, name: Str) {
   if @stock.is_complete(name) and @fillings.swap_remove(name) is some(filling) { filling.finish() }
 }
 
-fn Fetcher.give_up(edit self, name: Str, reason: LogLine) {
+fn Fetcher.leave_for_another_time(edit self, name: Str, reason: LogLine) {
   Log.line("{name}: left for another time, since {reason}")
-  @given_up.add(name)
+  @left_for_another_time.add(name)
 }
 
 fn Fetcher.report_minutes(edit self) {

@@ -44,40 +44,45 @@ pub fn Refusals.keep_to(edit self, take files: List<FileName>) {
 }
 
 // The file to fetch from next: a passed-over one that's due, or else the first of the others.
-pub fn Refusals.next_file(self, stock: Stock, lessons: [Lesson], given_up: Set<Text>) -> FileName? {
-  claim if result is some(file) { stock.wants(file, given_up) }
+pub fn Refusals.next_file(
+  self,
+  stock: Stock,
+  lessons: [Lesson],
+  left_for_another_time: Set<Text>,
+) -> FileName? {
+  claim if result is some(file) { stock.wants(file, left_for_another_time) }
   claim if result is some(file) {
     @files.has(file) or any lesson in lessons { lesson.file == file or lesson.worksheets.has(file) }
   }
 
-  claim if @passed_over.is_empty() { result == stock.next_file(lessons, given_up) }
+  claim if @passed_over.is_empty() { result == stock.next_file(lessons, left_for_another_time) }
 
   // The others keep their order, and only give way to a file that has waited for its pieces.
   claim if not @passed_over.is_empty() {
-    first_other = stock.next_file(lessons, @skipped(given_up))
+    first_other = stock.next_file(lessons, @skipped(left_for_another_time))
     result == first_other
       or (result is some(file)
         and @passed_over.get(file) is some(retry)
         and (retry.pieces_left == 0 or first_other is none))
   }
 
-  if @passed_over.is_empty() { return stock.next_file(lessons, given_up) }
-  other = stock.next_file(lessons, @skipped(given_up))
+  if @passed_over.is_empty() { return stock.next_file(lessons, left_for_another_time) }
+  other = stock.next_file(lessons, @skipped(left_for_another_time))
   for file in @files {
     retry = @passed_over.get(file) else continue
     is_due = retry.pieces_left == 0 or (other is none and not @this_round.has(file))
-    if is_due and stock.wants(file, given_up) { return file }
+    if is_due and stock.wants(file, left_for_another_time) { return file }
   }
 
   other
 }
 
-fn Refusals.skipped(self, given_up: Set<Text>) -> Set<Text> {
+fn Refusals.skipped(self, left_for_another_time: Set<Text>) -> Set<Text> {
   claim every file: Text {
-    result.has(file) == (@passed_over.has(file) or given_up.has(file))
+    result.has(file) == (@passed_over.has(file) or left_for_another_time.has(file))
   }
 
-  Set.of(@passed_over.keys()).union(given_up)
+  Set.of(@passed_over.keys()).union(left_for_another_time)
 }
 
 // The file to probe after a piece of `silent` got no answer, if the course has another.

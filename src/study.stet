@@ -199,10 +199,10 @@ pub proof fn kept_pieces_keep_minutes(
   prove before.sum() <= after[..before.size].sum()
 }
 
-pub fn Stock.wants(self, file: Str, given_up: Set<Text>) -> Bool {
-  claim result == not (@has_every_byte(file) or given_up.has(file))
+pub fn Stock.wants(self, file: Str, skipped: Set<Text>) -> Bool {
+  claim result == not (@has_every_byte(file) or skipped.has(file))
 
-  not @is_complete(file) and not given_up.has(file)
+  not @is_complete(file) and not skipped.has(file)
 }
 
 // Study stops in the last lesson that it reaches, or for want of the next one's worksheet.
@@ -214,35 +214,35 @@ spec fn Stock.holds_up_study(self, lessons: [Lesson], file: Str) -> Bool {
   }
 }
 
-spec fn Stock.is_done_with(self, lesson: Lesson, given_up: Set<Text>) -> Bool {
-  not @wants(lesson.file, given_up)
-    and every worksheet in lesson.worksheets { not @wants(worksheet, given_up) }
+spec fn Stock.is_done_with(self, lesson: Lesson, skipped: Set<Text>) -> Bool {
+  not @wants(lesson.file, skipped)
+    and every worksheet in lesson.worksheets { not @wants(worksheet, skipped) }
 }
 
 // The file to fetch from next. No piece of a later file adds any time until this one is complete.
-pub fn Stock.next_file(self, lessons: [Lesson], given_up: Set<Text>) -> FileName? {
-  claim if result is some(file) { @wants(file, given_up) }
-  claim if result is some(file) and given_up.is_empty() { @holds_up_study(lessons, file) }
+pub fn Stock.next_file(self, lessons: [Lesson], skipped: Set<Text>) -> FileName? {
+  claim if result is some(file) { @wants(file, skipped) }
+  claim if result is some(file) and skipped.is_empty() { @holds_up_study(lessons, file) }
   claim if result is none {
-    every lesson in lessons { @is_done_with(lesson, given_up) }
+    every lesson in lessons { @is_done_with(lesson, skipped) }
   }
 
-  // Files that were given up don't disturb the order of the rest.
+  // Files that are skipped don't disturb the order of the rest.
   claim if result is some(file) {
     any position, lesson in lessons {
-      (every earlier in lessons[..position] { @is_done_with(earlier, given_up) })
+      (every earlier in lessons[..position] { @is_done_with(earlier, skipped) })
         and (lesson.worksheets.has(file)
           or (lesson.file == file
-            and every worksheet in lesson.worksheets { not @wants(worksheet, given_up) }))
+            and every worksheet in lesson.worksheets { not @wants(worksheet, skipped) }))
     }
   }
 
   for lesson in lessons {
     for worksheet in lesson.worksheets {
-      if @wants(worksheet, given_up) { return worksheet }
+      if @wants(worksheet, skipped) { return worksheet }
     }
 
-    if @wants(lesson.file, given_up) { return lesson.file }
+    if @wants(lesson.file, skipped) { return lesson.file }
   }
 
   none

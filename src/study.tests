@@ -56,7 +56,7 @@ test "the longest lesson in the largest file doesn't overflow" {
   expect stock.playable_seconds(Lesson { file: "one", seconds: 0xffff_ffff }) == 1
 }
 
-test "a file that was given up is passed over" {
+test "a file that's skipped doesn't hold up the next" {
   expect Stock {}.next_file(two_lessons.lessons, Set.of(["a", "one"])) == "b"
   expect Stock {}.next_file(two_lessons.lessons, Set.of(["a", "one", "b", "two"])) is none
 }
