@@ -5,6 +5,7 @@ import crc
 import io
 import json { Json }
 import system { FileTime }
+import ./clock_time
 import ./course { Course, FileName, Seconds }
 import ./shelf { Shelf }
 
@@ -43,20 +44,12 @@ pub fn Bookmark.new(course: Course, name: Str, time: Str) -> Bookmark {
 
   lesson =
     course.lessons.first_where(listed => listed.file == name) else fail Mistake.no_such_lesson(name)
-  seconds = if time == "end" { u32(lesson.seconds) } else { parse_time(time) }
+  seconds = if time == "end" { u32(lesson.seconds) } else { clock_time.parse(time) }
   if seconds is some(within) and within <= lesson.seconds {
     return Bookmark { lesson: lesson.file, seconds: within }
   }
 
   fail Mistake.no_such_time(time, lesson.seconds)
-}
-
-fn parse_time(time: Str) -> u32? {
-  (before, some(after)) = time.cut(':') else return none
-  minutes = try u32.of(try before.parse_digits(10))
-  seconds = try after.parse_digits(10)
-  if after.size != 2 or seconds >= 60 { return none }
-  u32.of(60 * Int(minutes) + seconds)
 }
 
 // Returns none if the bookmark's lesson isn't in the list.

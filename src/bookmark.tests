@@ -40,7 +40,7 @@ test "every time in a lesson is accepted, and so is end" {
 
   expect Bookmark(abc, "b", "end") == Bookmark { lesson: "b", seconds: 600 }
   expect Bookmark(abc, "b", "007:05").seconds == 425
-  expect parse_time("71582788:15") == 0xffff_ffff
+  expect clock_time.parse("71582788:15") == 0xffff_ffff
 }
 
 const wrong_times: List<Text> = [

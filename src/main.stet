@@ -6,6 +6,7 @@ import io
 import json
 import system
 import ./bookmark { Bookmark }
+import ./clock_time
 import ./course { Course }
 import ./fetch
 import ./filling { Filling }
@@ -114,7 +115,7 @@ fn explain(mistake: bookmark.Mistake) -> Text {
   match mistake {
     :no_such_lesson(name) => "\"{name}\" isn't a lesson in the list"
     :no_such_time(time, length) =>
-      "\"{time}\" isn't a time from 0:00 to {status.clock_time(length)}, or end"
+      "\"{time}\" isn't a time from 0:00 to {clock_time.format(length)}, or end"
   }
 }
 

@@ -1,5 +1,6 @@
 // The status command: what's stored, and how many minutes are ready. It needs no source.
 import ./bookmark { Remainder }
+import ./clock_time
 import ./course { Course }
 import ./inventory { Inventory }
 import ./shelf { Shelf }
@@ -36,7 +37,7 @@ pub fn report(course: Course, remainder: Remainder, shelf: Shelf, recheck: Bool)
   for position, lesson in remainder.course.lessons {
     seconds = if position < ready.size { ready[position] } else { 0 }
     times[lesson.file] = if position == 0 and remainder.at is some(at) {
-      "; at {clock_time(at)}; {ready_time(seconds, Int(lesson.seconds) - at)}"
+      "; at {clock_time.format(at)}; {ready_time(seconds, Int(lesson.seconds) - at)}"
     } else {
       "; {ready_time(seconds, lesson.seconds)}"
     }
@@ -76,7 +77,5 @@ fn describe(stored: Inventory) -> Text {
 }
 
 fn ready_time(ready: Int, length: Int) -> Text {
-  "{clock_time(ready)} of {clock_time(length)} ready"
+  "{clock_time.format(ready)} of {clock_time.format(length)} ready"
 }
-
-pub fn clock_time(seconds: Int) -> Text { "{seconds / 60}:{(seconds % 60).zero_pad(2)}" }
