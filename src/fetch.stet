@@ -7,9 +7,10 @@ import ./bookmark { Remainder, Saved }
 import ./course { Course, FileName }
 import ./filling { Filling }
 import ./inventory { Edition, Inventory, Layout, PieceSize, Range }
+import ./partial_file
 import ./recovery
 import ./refusals { Refusals, retry_pause }
-import ./shelf { Shelf, refuse_link }
+import ./shelf { Shelf }
 import ./source { Source }
 import ./status
 import ./study { Stock }
@@ -484,7 +485,7 @@ fn Fetcher.take_revision(edit self, name: Str, edition: Edition) {
 
   if @stock.files.get(name) is some(stored) {
     if stored.layout.edition == edition { return }
-    refuse_link(@job.shelf.partial(name))
+    partial_file.check_before_restart(@job.shelf, name)
     if not (@job.ignores_revisions and stored.digests.is_empty()) {
       Log.line("{name}: revised, so it starts again")
     }

@@ -1,8 +1,9 @@
 // Writes pieces into a sparse file, and records each once it's on disk.
 import io
 import ./inventory { Inventory, Layout, digest_of }
+import ./partial_file
 import ./record { Encoder, Mark, Stamp }
-import ./shelf { Shelf, refuse_link }
+import ./shelf { Shelf }
 import ./source { Answer }
 import ./survey { Place, Survey }
 
@@ -43,8 +44,7 @@ pub fn Filling.begin(shelf: Shelf, name: Str, layout: Layout) -> Filling {
   if not io.exists(shelf.partial(name)) { shelf.set_aside(name) }
   shelf.spare_non_record(name)
   io.remove(shelf.record(name))
-  io.remove(shelf.partial(name))
-  io.create_new(shelf.partial(name), replacing: none).resize(layout.edition.size)
+  partial_file.create(shelf, name, layout.edition.size)
   Filling.resume(shelf, name, Inventory(layout))
 }
 
@@ -166,8 +166,7 @@ pub fn Filling.store(edit self, answer: Answer) -> Mark? {
   range = @layout.range_of(index)
   if range.start != answer.start or range.size() != answer.bytes.size { return none }
 
-  refuse_link(@shelf.partial(@name))
-  file = io.open_to_write(@shelf.partial(@name), create: false)
+  file = partial_file.open_to_write(@shelf, @name)
   log = io.open_to_write(@shelf.record(@name), create: false)
 
   // Our next stamp would hide what someone else has written.
@@ -221,10 +220,7 @@ pub fn keep_finished(shelf: Shelf, name: Str, found: Survey) {
     _ = renew_record(shelf, name, shelf.finished(name), found.inventory, found.stamp)
   }
 
-  if has_partial {
-    refuse_link(shelf.partial(name))
-    io.remove(shelf.partial(name))
-  }
+  if has_partial { partial_file.remove(shelf, name) }
 }
 
 // Reads a file back. Its stamp isn't enough, since that misses what someone else writes while we

@@ -10,6 +10,7 @@ import ./clock_time
 import ./course { Course }
 import ./fetch
 import ./filling { Filling }
+import ./partial_file
 import ./recovery
 import ./shelf { Shelf }
 import ./source { CannotRun, Source }
@@ -33,6 +34,7 @@ claim never uses Filling.resume except [Filling.begin, recovery.recover]
 
 // Only a file that has all its pieces reaches finished/.
 claim never uses Shelf.finish except [Filling.finish]
+claim never uses partial_file.move_to_finished except [Shelf.finish]
 
 // Fetches a course piece by piece, most useful beginnings first, and survives being killed.
 type Command =

@@ -7,8 +7,9 @@ import file_details
 import io
 import ./filling { Filling }
 import ./inventory { Digest, Inventory, Layout, digest_of }
-import ./record { Mark, Stamp }
-import ./shelf { Shelf, refuse_link }
+import ./partial_file
+import ./record { Mark }
+import ./shelf { Shelf }
 import ./source { Answer }
 import ./survey { Survey, read_piece, was_surveyed }
 
@@ -35,7 +36,7 @@ pub fn recover(shelf: Shelf, name: Str, recheck: Bool) -> Recovered? {
     was_surveyed(shelf, name, recheck, recovered.inventory)
   }
 
-  shelf.complete_move(name)
+  partial_file.complete_move(shelf, name)
   found = try survey.survey(shelf, name, recheck)
   if found.place is :finished and found.inventory.is_complete() {
     filling.keep_finished(shelf, name, found)
@@ -70,19 +71,15 @@ fn read_doubtful(found: Survey) -> Answer? {
 
 // Leaves a file in partial/ that has the inventory's pieces, and holes everywhere else.
 fn keep_only_inventory(shelf: Shelf, name: Str, found: Survey) {
-  refuse_link(shelf.partial(name))
-
   // Our next stamp would hide what someone else wrote while the pieces were read.
-  if found.place is :partial
-      and io.stat(shelf.partial(name)).map(stat => Stamp.of(stat)) != found.stamp {
-    fail found.file.error(:changed)
-  }
+  stamp = partial_file.current_stamp(shelf, name)
+  if found.place is :partial and stamp != found.stamp { fail found.file.error(:changed) }
 
   // A file that has a second name is the learner's too, so it's copied and not written.
   is_ours = found.place is :partial and file_details.metadata_of(found.file).links <= 1
   if is_ours and found.is_at_rest { return }
   if is_ours and found.inventory.digests.size == found.inventory.first_gap {
-    cut_back(shelf.partial(name), found.inventory)
+    cut_back(shelf, name, found.inventory)
   } else {
     copy_pieces(shelf, name, found) catch e {
       io.remove(shelf.scratch()) catch _ {}  // It may have filled the disk.
@@ -95,8 +92,8 @@ fn keep_only_inventory(shelf: Shelf, name: Str, found: Survey) {
 }
 
 // The usual case after a kill: all that's stored is at the beginning, so nothing has to be copied.
-fn cut_back(path: Path, inventory: Inventory) {
-  file = io.open_to_write(path, create: false)
+fn cut_back(shelf: Shelf, name: Str, inventory: Inventory) {
+  file = partial_file.open_to_write(shelf, name)
   file.resize(inventory.unbroken_bytes())
   file.resize(inventory.layout.edition.size)
   file.sync()
@@ -134,8 +131,7 @@ fn copy_pieces(shelf: Shelf, name: Str, found: Survey) {
 
   fresh.sync()
   fresh.close()
-  refuse_link(shelf.partial(name))
-  io.rename(shelf.scratch(), shelf.partial(name))
+  partial_file.replace_with_scratch(shelf, name)
 }
 
 spec fn was_copied(layout: Layout, index: Int, digest: Digest) -> Bool {

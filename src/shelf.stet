@@ -6,6 +6,7 @@
 //     set-aside/N/NAME  a file that was in the way, in finished/ or records/
 //     bookmark          the learner's place in the course
 import io
+import ./partial_file
 import ./record
 
 pub data Shelf { folder: Path }
@@ -106,29 +107,15 @@ fn Shelf.has_room_aside(self, number: Int, name: Str) -> Bool {
   taken.kind is :folder and not io.exists(@aside(number, name))
 }
 
-// A link that stays in its folder would be followed by a read or a write, and yet be moved or
-// removed by itself.
-pub fn refuse_link(path: Path) {
-  if io.stat_no_follow(path)?.kind == :link { fail io.error(path, :link) }
-}
-
-// The learner may put a copy in finished/, or a link in partial/, between any two of these steps.
+// The learner may put a copy in finished/ between these two steps.
 pub fn Shelf.finish(self, name: Str) {
   loop {
     @set_aside(name)
-    refuse_link(@partial(name))
-    io.rename_new(@partial(name), @finished(name)) catch io.Error { reason: :exists, .. } {
-      continue
-    }
-
-    return refuse_link(@finished(name))
+    partial_file.move_to_finished(self, name) catch io.Error { reason: :exists, .. } { continue }
+    return
   }
 }
 
-// A move that was cut short can leave one file in both partial/ and finished/. This removes the old
-// name, so that the file is taken for a finished one.
-pub fn Shelf.complete_move(self, name: Str) {
-  partial = io.stat_no_follow(@partial(name)) else return
-  finished = io.stat_no_follow(@finished(name)) else return
-  if partial.is_same_file(finished) { io.remove(@partial(name)) }
+pub fn open_if_there(path: Path) -> io.File? {
+  io.open(path) catch io.Error { reason: :missing, .. } { return none }
 }

@@ -78,14 +78,6 @@ test "a file is set aside under the first number that has room, whatever holds t
   expect io.list_names("home/set-aside/mine").is_empty()
 }
 
-test "a partial file isn't removed because another is finished" {
-  _ = home().take_over()
-  io.save("home/partial/a", "same")
-  if each(false, true) { io.save("home/finished/a", "same") }
-  home().complete_move("a")
-  expect io.exists("home/partial/a")
-}
-
 test "a move that a killed run didn't sync never loses the file" {
   _ = home().take_over()
   io.make_folders("home/set-aside/1")

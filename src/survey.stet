@@ -1,8 +1,9 @@
 // Finds out which pieces of a file can be trusted, and changes nothing.
 import io
 import ./inventory { Digest, Inventory, Layout, digest_of }
+import ./partial_file
 import ./record { Mark, Record, Stamp }
-import ./shelf { Shelf, refuse_link }
+import ./shelf { Shelf, open_if_there }
 
 pub type Place = partial | finished
 
@@ -53,10 +54,9 @@ pub fn survey(shelf: Shelf, name: Str, recheck: Bool) -> Survey? {
 
   log = io.read(shelf.record(name)) catch io.Error { reason: :missing, .. } { return none }
   recorded = try record.decode(log)
-  refuse_link(shelf.partial(name))
 
   // This looks in the order that a file moves, so that it finds one that a fetch is finishing.
-  partial = open_if_there(shelf.partial(name))
+  partial = partial_file.open_to_read(shelf, name)
     else return examine(:finished, try open_if_there(shelf.finished(name)), recorded, recheck)
 
   // A restored backup can leave a partial file beside the finished one. Then the stamp may be of
@@ -138,10 +138,6 @@ spec fn was_read_back(file: io.File, layout: Layout, index: Int, digest: Digest)
   any io.File.read_exact(source, at, _) returned some(bytes) {
     source.name == file.name and at == index * layout.piece_size and digest_of(bytes) == digest
   }
-}
-
-fn open_if_there(path: Path) -> io.File? {
-  io.open(path) catch io.Error { reason: :missing, .. } { return none }
 }
 
 // Returns a piece's bytes, if they're the ones that were fetched.
