@@ -3,6 +3,7 @@ import io
 import ./inventory { Inventory, Layout, digest_of }
 import ./partial_file
 import ./record { Encoder, Mark, Stamp }
+import ./record_file
 import ./shelf { Shelf }
 import ./source { Answer }
 import ./survey { Place, Survey }
@@ -42,8 +43,7 @@ pub fn Filling.begin(shelf: Shelf, name: Str, layout: Layout) -> Filling {
 
   // A copy that was put beside a partial file may be of this revision, so `finish` judges it.
   if not io.exists(shelf.partial(name)) { shelf.set_aside(name) }
-  shelf.spare_non_record(name)
-  io.remove(shelf.record(name))
+  record_file.remove(shelf, name)
   partial_file.create(shelf, name, layout.edition.size)
   Filling.resume(shelf, name, Inventory(layout))
 }
@@ -51,11 +51,11 @@ pub fn Filling.begin(shelf: Shelf, name: Str, layout: Layout) -> Filling {
 // Carries on with a file that's known to hold the inventory's pieces.
 pub fn Filling.resume(shelf: Shelf, name: Str, inventory: Inventory) -> Filling {
   claim if succeeds { result.fills(shelf, name, inventory) }
-  claim before renew_record(_, _, path, listed, _) {
+  claim before record_file.renew(_, _, path, listed, _) {
     path == shelf.partial(name) and identical(listed, inventory)
   }
 
-  (encoder, stamp) = renew_record(shelf, name, shelf.partial(name), inventory)
+  (encoder, stamp) = record_file.renew(shelf, name, shelf.partial(name), inventory)
   Filling {
     shelf,
     name,
@@ -63,55 +63,6 @@ pub fn Filling.resume(shelf: Shelf, name: Str, inventory: Inventory) -> Filling 
     pieces: proof_only(inventory.digests.keys()),
     encoder,
     stamp,
-  }
-}
-
-// Replaces a file's record. An earlier run's log is never added to, since its end may be torn, or
-// may read back and yet not be on disk.
-//
-// `surveyed` is the stamp from before the pieces were read, if we haven't written since. A newer
-// one would vouch for whatever someone else wrote meanwhile.
-pub fn renew_record(
-  shelf: Shelf,
-  name: Str,
-  path: Path,
-  inventory: Inventory,
-  surveyed: Stamp? = none,
-) -> (Encoder, Stamp) {
-  claim before io.save(_, _, _) {
-    any io.File.sync(synced) returned _ { synced.name == path.display() }
-  }
-
-  // The file's name is on disk too, and the record is of this file and these pieces.
-  claim before io.save(saved, log, durable) {
-    saved == shelf.record(name)
-      and durable
-      and (any io.sync_parent(named) returned _ { named == path })
-      and any Encoder.summary(_, listed, _) returned text {
-        identical(listed, inventory) and text.bytes == log
-      }
-  }
-
-  file = io.open(path)
-  file.sync()
-  io.sync_parent(path)
-  stamp = surveyed else Stamp.of(file.stat())
-  var encoder = Encoder()
-  shelf.spare_non_record(name)
-  io.save(shelf.record(name), encoder.summary(inventory, stamp))
-  (encoder, stamp)
-}
-
-// Takes damaged pieces out of a record that would otherwise go on vouching for them.
-pub fn correct_record(shelf: Shelf, name: Str, found: Survey) {
-  claim before renew_record(_, _, path, listed, stamp) {
-    path == (if found.place is :partial { shelf.partial(name) } else { shelf.finished(name) })
-      and identical(listed, found.inventory)
-      and stamp == found.stamp
-  }
-
-  if found.has_hidden_damage {
-    _ = renew_record(shelf, name, found.place.path(shelf, name), found.inventory, found.stamp)
   }
 }
 
@@ -172,8 +123,7 @@ pub fn Filling.store(edit self, answer: Answer) -> Mark? {
   // Our next stamp would hide what someone else has written.
   if Stamp.of(file.stat()) != @stamp { fail file.error(:changed) }
 
-  // The learner may have put a file in the record's place.
-  if not record.is_record(log) { fail log.error(:changed) }
+  record_file.check_before_adding(log)
 
   // This line needs no sync: if it's lost, the piece is just fetched again.
   mark = Mark { index, digest: digest_of(answer.bytes) }
@@ -205,7 +155,7 @@ pub fn Filling.finish(take self) {
 // Has the record vouch for an intact finished file, and then removes any partial one.
 pub fn keep_finished(shelf: Shelf, name: Str, found: Survey) {
   proved require found.place is :finished and found.inventory.is_complete()
-  claim before renew_record(_, _, path, listed, stamp) {
+  claim before record_file.renew(_, _, path, listed, stamp) {
     path == shelf.finished(name) and identical(listed, found.inventory) and stamp == found.stamp
   }
 
@@ -217,7 +167,7 @@ pub fn keep_finished(shelf: Shelf, name: Str, found: Survey) {
 
   has_partial = io.exists(shelf.partial(name))
   if has_partial or not found.is_at_rest {
-    _ = renew_record(shelf, name, shelf.finished(name), found.inventory, found.stamp)
+    _ = record_file.renew(shelf, name, shelf.finished(name), found.inventory, found.stamp)
   }
 
   if has_partial { partial_file.remove(shelf, name) }
@@ -231,7 +181,7 @@ fn find_whole(shelf: Shelf, name: Str, layout: Layout) -> Survey? {
   }
 
   found = try survey.survey(shelf, name, recheck: true)
-  correct_record(shelf, name, found)
+  record_file.correct(shelf, name, found)
   if found.inventory.layout == layout and found.inventory.is_complete() { found } else { none }
 }
 

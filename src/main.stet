@@ -11,6 +11,7 @@ import ./course { Course }
 import ./fetch
 import ./filling { Filling }
 import ./partial_file
+import ./record_file
 import ./recovery
 import ./shelf { Shelf }
 import ./source { CannotRun, Source }
@@ -22,11 +23,11 @@ claim never uses files except [files.read, fetch.run, Bookmark.save]
 // Pieces, records and bookmarks are only written by the functions that have claims about them.
 claim never uses io.File.write_at except [Filling.store, recovery.copy_pieces]
 claim never uses io.File.add except [Filling.store]
-claim never uses io.save except [filling.renew_record, Bookmark.save]
+claim never uses io.save except [record_file.renew, Bookmark.save]
 
-claim never uses filling.renew_record except [
+claim never uses record_file.renew except [
   Filling.resume,
-  filling.correct_record,
+  record_file.correct,
   filling.keep_finished,
 ]
 

@@ -9,6 +9,7 @@ import ./filling { Filling }
 import ./inventory { Digest, Inventory, Layout, digest_of }
 import ./partial_file
 import ./record { Mark }
+import ./record_file
 import ./shelf { Shelf }
 import ./source { Answer }
 import ./survey { Survey, read_piece, was_surveyed }
@@ -28,7 +29,7 @@ pub fn recover(shelf: Shelf, name: Str, recheck: Bool) -> Recovered? {
 
   // Apart from a piece that's stored afresh, it goes on with just what the survey found.
   claim before Filling.resume(_, _, inventory) { was_surveyed(shelf, name, recheck, inventory) }
-  claim before filling.renew_record(_, _, _, inventory, _) {
+  claim before record_file.renew(_, _, _, inventory, _) {
     was_surveyed(shelf, name, recheck, inventory)
   }
 
@@ -43,7 +44,7 @@ pub fn recover(shelf: Shelf, name: Str, recheck: Bool) -> Recovered? {
     return Recovered { inventory: found.inventory, filling: none }
   }
 
-  filling.correct_record(shelf, name, found)  // This comes first, since mending may be cut short.
+  record_file.correct(shelf, name, found)  // This comes first, since mending may be cut short.
   if found.lost > 0 {
     Log.line("{name}: {found.lost} of its stored pieces changed, and will be fetched again")
   }

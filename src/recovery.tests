@@ -242,7 +242,7 @@ test "a file of mine that takes a record's place while its pieces are read is se
     file_details.make_symlink("mine", "home/records/a")
   }
 
-  filling.correct_record(home(), "a", found)
+  record_file.correct(home(), "a", found)
   expect io.stat_no_follow("home/set-aside/1/a")?.kind == if is_link { :link } else { :file }
   expect io.read_text(if is_link { "home/records/mine" } else { "home/set-aside/1/a" })
     == "my recording"

@@ -7,7 +7,6 @@
 //     bookmark          the learner's place in the course
 import io
 import ./partial_file
-import ./record
 
 pub data Shelf { folder: Path }
 
@@ -83,17 +82,8 @@ pub fn Shelf.set_aside(self, name: Str) {
   Log.line("{name}: the earlier copy is now in set-aside/{number}")
 }
 
-// Moves what has a record's name out of the way, unless it's a record. It may be the learner's.
-pub fn Shelf.spare_non_record(self, name: Str) {
-  stat = io.stat_no_follow(@record(name)) else return
-  if stat.kind is :file and record.is_record(io.open(@record(name))) { return }
-
-  number = @move_aside(@record(name), name)
-  Log.line("{name}: what was in records/ isn't a record, and is now in set-aside/{number}")
-}
-
-// Returns the number that it went to.
-fn Shelf.move_aside(self, path: Path, name: Str) -> Int {
+// Moves a file to set-aside/, and returns the number that it went to.
+pub fn Shelf.move_aside(self, path: Path, name: Str) -> Int {
   var number = 1
   while not @has_room_aside(number, name) { number += 1 }
   io.make_folders("{@folder}/set-aside/{number}")
