@@ -1,5 +1,7 @@
-// Writes pieces into a sparse file, and records each once it's on disk.
+// Fills a sparse file: starts it, writes its pieces, records each once it's on disk, and reads them
+// all back before it's finished.
 import io
+import ./finished_file
 import ./inventory { Inventory, Layout, digest_of }
 import ./partial_file
 import ./record { Encoder, Mark, Stamp }
@@ -41,8 +43,7 @@ pub fn Filling.begin(shelf: Shelf, name: Str, layout: Layout) -> Filling {
     any io.create_new(created, _) returned _ { created == shelf.partial(name) }
   }
 
-  // A copy that was put beside a partial file may be of this revision, so `finish` judges it.
-  if not io.exists(shelf.partial(name)) { shelf.set_aside(name) }
+  finished_file.make_way_for_start(shelf, name)
   record_file.remove(shelf, name)
   partial_file.create(shelf, name, layout.edition.size)
   Filling.resume(shelf, name, Inventory(layout))
@@ -141,36 +142,18 @@ pub fn Filling.store(edit self, answer: Answer) -> Mark? {
 // Moves the file to finished/, unless the learner has put an intact copy there.
 pub fn Filling.finish(take self) {
   proved require every at in 0..@layout.edition.size { @pieces.has(at / @layout.piece_size) }
-  claim before Shelf.finish(shelf, name) { shelf == @shelf and name == @name }
-  claim before Shelf.finish(_, _) { was_found_whole(@shelf, @name, @layout, :partial) }
+  claim before finished_file.replace_with_partial(shelf, name) { shelf == @shelf and name == @name }
+  claim before finished_file.replace_with_partial(_, _) {
+    was_found_whole(@shelf, @name, @layout, :partial)
+  }
+
   claim before io.remove(_, _) { was_found_whole(@shelf, @name, @layout, :finished) }
 
   found = find_whole(@shelf, @name, @layout) else fail io.error(@shelf.partial(@name), :changed)
   match found.place {
-    :partial => @shelf.finish(@name)
-    :finished => keep_finished(@shelf, @name, found)
+    :partial => finished_file.replace_with_partial(@shelf, @name)
+    :finished => finished_file.keep(@shelf, @name, found)
   }
-}
-
-// Has the record vouch for an intact finished file, and then removes any partial one.
-pub fn keep_finished(shelf: Shelf, name: Str, found: Survey) {
-  proved require found.place is :finished and found.inventory.is_complete()
-  claim before record_file.renew(_, _, path, listed, stamp) {
-    path == shelf.finished(name) and identical(listed, found.inventory) and stamp == found.stamp
-  }
-
-  // The learner's copy may be only in memory, whatever its stamp.
-  claim before io.remove(removed, _) {
-    removed == shelf.partial(name)
-      and any io.File.sync(synced) returned _ { synced.name == shelf.finished(name).display() }
-  }
-
-  has_partial = io.exists(shelf.partial(name))
-  if has_partial or not found.is_at_rest {
-    _ = record_file.renew(shelf, name, shelf.finished(name), found.inventory, found.stamp)
-  }
-
-  if has_partial { partial_file.remove(shelf, name) }
 }
 
 // Reads a file back. Its stamp isn't enough, since that misses what someone else writes while we

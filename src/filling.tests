@@ -73,7 +73,7 @@ test "so does a write that changes only the file's time, or only its size" {
 test "starting again keeps every file that was finished" {
   for notes in ["first", "second"] {
     _ = fill([])
-    home().finish("a")
+    finished_file.replace_with_partial(home(), "a")
     io.save("home/finished/a", notes)
   }
 

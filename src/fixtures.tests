@@ -2,6 +2,7 @@
 import file_details
 import io
 import ./filling { Filling }
+import ./finished_file
 import ./samples { layout_of, piece_of }
 import ./shelf { Shelf }
 
@@ -21,7 +22,7 @@ pub fn fill(pieces: [Int], name: Str = "a") -> Filling {
 // Leaves the file "a" in finished/, with all its pieces.
 pub fn fill_and_finish() {
   _ = fill([0, 1, 2])
-  home().finish("a")
+  finished_file.replace_with_partial(home(), "a")
 }
 
 // Damages piece 1, and leaves the file's size and time alone.

@@ -10,6 +10,7 @@ import ./clock_time
 import ./course { Course }
 import ./fetch
 import ./filling { Filling }
+import ./finished_file
 import ./partial_file
 import ./record_file
 import ./recovery
@@ -25,17 +26,13 @@ claim never uses io.File.write_at except [Filling.store, recovery.copy_pieces]
 claim never uses io.File.add except [Filling.store]
 claim never uses io.save except [record_file.renew, Bookmark.save]
 
-claim never uses record_file.renew except [
-  Filling.resume,
-  record_file.correct,
-  filling.keep_finished,
-]
+claim never uses record_file.renew except [Filling.resume, record_file.correct, finished_file.keep]
 
 claim never uses Filling.resume except [Filling.begin, recovery.recover]
 
 // Only a file that has all its pieces reaches finished/.
-claim never uses Shelf.finish except [Filling.finish]
-claim never uses partial_file.move_to_finished except [Shelf.finish]
+claim never uses finished_file.replace_with_partial except [Filling.finish]
+claim never uses partial_file.move_to_finished except [finished_file.replace_with_partial]
 
 // Fetches a course piece by piece, most useful beginnings first, and survives being killed.
 type Command =

@@ -6,6 +6,7 @@
 import file_details
 import io
 import ./filling { Filling }
+import ./finished_file
 import ./inventory { Digest, Inventory, Layout, digest_of }
 import ./partial_file
 import ./record { Mark }
@@ -40,7 +41,7 @@ pub fn recover(shelf: Shelf, name: Str, recheck: Bool) -> Recovered? {
   partial_file.complete_move(shelf, name)
   found = try survey.survey(shelf, name, recheck)
   if found.place is :finished and found.inventory.is_complete() {
-    filling.keep_finished(shelf, name, found)
+    finished_file.keep(shelf, name, found)
     return Recovered { inventory: found.inventory, filling: none }
   }
 
@@ -51,6 +52,7 @@ pub fn recover(shelf: Shelf, name: Str, recheck: Bool) -> Recovered? {
 
   rescued = read_doubtful(found)
   keep_only_inventory(shelf, name, found)
+  finished_file.set_aside_if_damaged(shelf, name, found)
   var inventory = copy found.inventory, resumed = Filling.resume(shelf, name, inventory)
   if rescued is some(piece) {
     mark = resumed.store(piece) else panic("it was read from a piece's place")
@@ -87,9 +89,6 @@ fn keep_only_inventory(shelf: Shelf, name: Str, found: Survey) {
       fail e
     }
   }
-
-  // Any other finished copy may yet prove intact, once the record has every piece.
-  if found.place is :finished and found.lost > 0 { shelf.set_aside(name) }
 }
 
 // The usual case after a kill: all that's stored is at the beginning, so nothing has to be copied.

@@ -136,7 +136,7 @@ test "notes in a finished file are kept, wherever its move was cut short" {
   _ = fill([0, 1, 2])
   changes = each(0..=8)
   Disk.power_loss_after = changes
-  _ = home().finish("a") catch _ { expect changes < 8 }
+  _ = finished_file.replace_with_partial(home(), "a") catch _ { expect changes < 8 }
   Disk.restart(each(0..4))
   if not io.exists("home/finished/a") { return }
 
@@ -259,9 +259,9 @@ test "a link that appears while pieces are read is neither followed nor replaced
   target = io.read("home/partial/a.mp3")
 
   if found.place is :finished {
-    expect filling.keep_finished(home(), "a", found) fails io.Error { reason: :link, .. }
+    expect finished_file.keep(home(), "a", found) fails io.Error { reason: :link, .. }
   } else if found.inventory.is_complete() {
-    expect home().finish("a") fails io.Error { reason: :link, .. }
+    expect finished_file.replace_with_partial(home(), "a") fails io.Error { reason: :link, .. }
   } else if each(false, true) {
     expect keep_only_inventory(home(), "a", found) fails io.Error { reason: :link, .. }
   } else {

@@ -6,7 +6,6 @@
 //     set-aside/N/NAME  a file that was in the way, in finished/ or records/
 //     bookmark          the learner's place in the course
 import io
-import ./partial_file
 
 pub data Shelf { folder: Path }
 
@@ -74,14 +73,6 @@ fn Shelf.sync_moves(self) {
   for part in ["finished", "partial", "records"] { io.sync("{@folder}/{part}") }
 }
 
-// Moves a finished file out of the way, if there is one. The learner may have written in it.
-pub fn Shelf.set_aside(self, name: Str) {
-  if not io.exists(@finished(name)) { return }
-
-  number = @move_aside(@finished(name), name)
-  Log.line("{name}: the earlier copy is now in set-aside/{number}")
-}
-
 // Moves a file to set-aside/, and returns the number that it went to.
 pub fn Shelf.move_aside(self, path: Path, name: Str) -> Int {
   var number = 1
@@ -95,15 +86,6 @@ pub fn Shelf.move_aside(self, path: Path, name: Str) -> Int {
 fn Shelf.has_room_aside(self, number: Int, name: Str) -> Bool {
   taken = io.stat_no_follow("{@folder}/set-aside/{number}") else return true
   taken.kind is :folder and not io.exists(@aside(number, name))
-}
-
-// The learner may put a copy in finished/ between these two steps.
-pub fn Shelf.finish(self, name: Str) {
-  loop {
-    @set_aside(name)
-    partial_file.move_to_finished(self, name) catch io.Error { reason: :exists, .. } { continue }
-    return
-  }
 }
 
 pub fn open_if_there(path: Path) -> io.File? {

@@ -1,6 +1,7 @@
 import file_details
 import system { FakeDisk }
 import ./course { FileName }
+import ./finished_file
 import ./fixtures { home }
 
 with Fs, Disk, FileInfo, FileControl = FakeDisk.new()
@@ -10,7 +11,7 @@ test "writing the working files leaves the learner's alone" (name: FileName, oth
   _ = home().take_over()
   for notes in ["first", "second"] {
     io.save(home().partial(name), notes)
-    home().finish(name)
+    finished_file.replace_with_partial(home(), name)
   }
 
   for path in [
@@ -71,7 +72,7 @@ test "a file is set aside under the first number that has room, whatever holds t
   before = io.list("home/set-aside")[..skipped]
 
   io.save("home/finished/a", "the lesson")
-  home().set_aside("a")
+  finished_file.make_way_for_start(home(), "a")
   expect io.read_text("home/set-aside/{skipped + 1}/a") == "the lesson"
   expect not io.exists("home/finished/a")
   expect io.list("home/set-aside")[..skipped] == before

@@ -1,5 +1,6 @@
 // Finds out which pieces of a file can be trusted, and changes nothing.
 import io
+import ./finished_file
 import ./inventory { Digest, Inventory, Layout, digest_of }
 import ./partial_file
 import ./record { Mark, Record, Stamp }
@@ -59,19 +60,12 @@ pub fn survey(shelf: Shelf, name: Str, recheck: Bool) -> Survey? {
   partial = partial_file.open_to_read(shelf, name)
     else return examine(:finished, try open_if_there(shelf.finished(name)), recorded, recheck)
 
-  // A restored backup can leave a partial file beside the finished one. Then the stamp may be of
-  // either, so the pieces are read.
-  if recorded.inventory.is_complete()
-      and io.stat_no_follow(shelf.finished(name))?.kind == :file
-      and open_if_there(shelf.finished(name)) is some(file) {
-    finished = examine(:finished, file, recorded, recheck: true)
-    if finished.inventory.is_complete() { return finished }
-  }
-
-  examine(:partial, partial, recorded, recheck)
+  finished_file.find_intact(shelf, name, recorded)
+    else examine(:partial, partial, recorded, recheck)
 }
 
-fn examine(place: Place, take file: io.File, recorded: Record, recheck: Bool) -> Survey {
+// Compares one open file with its record.
+pub fn examine(place: Place, take file: io.File, recorded: Record, recheck: Bool) -> Survey {
   claim if succeeds {
     result.place == place
       and result.file.name == file.name

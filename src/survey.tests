@@ -13,7 +13,7 @@ fn time_at(nanoseconds: Int) -> FileTime { FileTime.from_seconds(1_800_000_000, 
 test "a file at rest is trusted, wherever it is" {
   _ = fill([0, 1, 2])
   place = each(Place.all)
-  if place is :finished { home().finish("a") }
+  if place is :finished { finished_file.replace_with_partial(home(), "a") }
   found = look()
   expect found.place == place and found.is_at_rest and found.inventory.is_complete()
 }
@@ -56,7 +56,7 @@ test "rereading finds damage that left the stamp alone" {
 test "a file that was cut short with its time kept isn't trusted" {
   _ = fill([0, 1, 2])
   place = each(Place.all)
-  if place is :finished { home().finish("a") }
+  if place is :finished { finished_file.replace_with_partial(home(), "a") }
   path = if place is :finished { home().finished("a") } else { home().partial("a") }
   modified = io.stat(path)?.modified else panic("no file")
   io.open_to_write(path).resize(size - 1)
