@@ -10,6 +10,7 @@ import ./inventory { Edition, Inventory, Layout, PieceSize, Range }
 import ./partial_file
 import ./recovery
 import ./refusals { Refusals, retry_pause }
+import ./setbacks { Setbacks }
 import ./shelf { Shelf }
 import ./source { Source }
 import ./status
@@ -25,9 +26,6 @@ pub data Job {
   ignores_revisions: Bool,
 }
 
-// A source that named a new revision in every answer would otherwise keep one file going forever.
-const max_restarts = 3
-
 // `followed` is the bookmark that `remainder` was worked out from. It's none while one is yet to be
 // followed.
 type Fetcher {
@@ -38,9 +36,7 @@ type Fetcher {
   fillings: Map<Text, Filling> = Map(),
   agenda: Agenda = Agenda(),
   refusals: Refusals,
-  reported_refusals: Set<Text> = Set(),
-  restarts: Map<Text, Int> = Map(),
-  left_for_another_time: Set<Text> = Set(),
+  setbacks: Setbacks = Setbacks(),
   silent_since: MonotonicTime? = none,
   reported_minutes: Int? = none,
 }
@@ -148,9 +144,7 @@ fn Fetcher.move_to(edit self, saved: Saved) {
   @remainder = saved.remainder(@job.course)
   files = @remainder.course.files()
   needed = Set.of(files)
-  @restarts.retain((name, _) => needed.has(name))
-  @left_for_another_time.retain(name => needed.has(name))
-  @reported_refusals.retain(name => needed.has(name))
+  @setbacks.keep_to(needed)
   @agenda.keep_to(files)
   @refusals.keep_to(files)
 
@@ -205,7 +199,7 @@ fn Fetcher.take_stock(edit self, name: FileName) {
 }
 
 fn Fetcher.wanted(self) -> FileName? {
-  @refusals.next_file(@stock, @remainder.course.lessons, @left_for_another_time)
+  @refusals.next_file(@stock, @remainder.course.lessons, @setbacks.left_for_another_time)
 }
 
 fn Fetcher.fetch_all(edit self) -> Bool {
@@ -221,8 +215,8 @@ fn Fetcher.fetch_all(edit self) -> Bool {
     asked_at = Clock.monotonic()
     @refusals.note_time(asked_at)
     step = @agenda.next(@wanted()) else {
-      if @stock.next_file(@remainder.course.lessons, @left_for_another_time) is none {
-        return @left_for_another_time.is_empty()
+      if @stock.next_file(@remainder.course.lessons, @setbacks.left_for_another_time) is none {
+        return @setbacks.left_for_another_time.is_empty()
       }
 
       if not pause() { return false }  // Only passed-over files are left.
@@ -248,7 +242,7 @@ fn Fetcher.fetch_all(edit self) -> Bool {
     }
 
     if failure is some(:no_such_file) {
-      @leave_for_another_time(step.file(), "the source doesn't have it")
+      @setbacks.leave_for_another_time(step.file(), "the source doesn't have it")
     }
   }
 }
@@ -257,8 +251,8 @@ fn Fetcher.fetch_all(edit self) -> Bool {
 fn Fetcher.stop(edit self) -> Bool {
   @follow_bookmark()
   if @agenda.is_empty()
-      and @stock.next_file(@remainder.course.lessons, @left_for_another_time) is none {
-    return @left_for_another_time.is_empty()
+      and @stock.next_file(@remainder.course.lessons, @setbacks.left_for_another_time) is none {
+    return @setbacks.left_for_another_time.is_empty()
   }
 
   Log.line("stopping for now; the next fetch goes on from here")
@@ -270,8 +264,7 @@ fn Fetcher.handle_silence(edit self, step: Step, reason: Str, asked_at: Monotoni
   proved require if @job.ignores_revisions { step is :piece(_) }
 
   // Whatever a probe is told, it changes nothing that's stored and doesn't renew the patience.
-  claim identical(@stock, old @stock)
-    and identical(@left_for_another_time, old @left_for_another_time)
+  claim identical(@stock, old @stock) and identical(@setbacks, old @setbacks)
   claim @silent_since == ((old @silent_since) else asked_at)
 
   // A file is only passed over at its second silence, with an answered probe between the two.
@@ -306,9 +299,8 @@ fn Fetcher.handle_silence(edit self, step: Step, reason: Str, asked_at: Monotoni
 
   :piece(name) = step else return pause()
   if @refusals.note_silence(name, Clock.monotonic()) {
-    if not @reported_refusals.has(name) {
+    if @refusals.take_first_report(name) {
       Log.line("{name}: passed over for now, since the source seems to refuse it: {reason}")
-      @reported_refusals.add(name)
     }
 
     return true
@@ -367,7 +359,7 @@ fn Fetcher.attempt(edit self, step: Step) -> source.Failure? {
     io.rename_new never called
       and Filling.begin never called
       and Filling.store never called
-      and @left_for_another_time.has(step.file())
+      and @setbacks.left_for_another_time.has(step.file())
   }
 
   // No other file is moved.
@@ -427,7 +419,7 @@ fn Fetcher.attempt(edit self, step: Step) -> source.Failure? {
   }
 
   if @keeps_other_revision(name, answer.edition) {
-    @leave_for_another_time(
+    @setbacks.leave_for_another_time(
       name,
       "it's been revised, and --ignore-revisions keeps the pieces that are stored",
     )
@@ -442,8 +434,8 @@ fn Fetcher.attempt(edit self, step: Step) -> source.Failure? {
   }
 
   @finish_if_complete(name)
-  if @restarts.get(name) == max_restarts and not @stock.is_complete(name) {
-    @leave_for_another_time(name, "it keeps being revised")
+  if @setbacks.is_out_of_restarts(name) and not @stock.is_complete(name) {
+    @setbacks.leave_for_another_time(name, "it keeps being revised")
   }
 
   none
@@ -490,7 +482,7 @@ fn Fetcher.take_revision(edit self, name: Str, edition: Edition) {
       Log.line("{name}: revised, so it starts again")
     }
 
-    @restarts.increment(name)
+    @setbacks.count_restart(name)
   }
 
   layout = Layout { edition, piece_size: @job.piece_size }
@@ -507,11 +499,6 @@ fn Fetcher.finish_if_complete(edit self, name: Str) {
   }
 
   if @stock.is_complete(name) and @fillings.swap_remove(name) is some(filling) { filling.finish() }
-}
-
-fn Fetcher.leave_for_another_time(edit self, name: Str, reason: LogLine) {
-  Log.line("{name}: left for another time, since {reason}")
-  @left_for_another_time.add(name)
 }
 
 fn Fetcher.report_minutes(edit self) {

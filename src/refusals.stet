@@ -19,6 +19,7 @@ pub data Retry { interval: Int, pieces_left: Int }
 // - `suspect`: a file whose piece has just had no answer, though the probe had one.
 // - `this_round`: the passed-over files that were asked for since the last piece or pause.
 // - `refused_at`: when the last of those requests failed.
+// - `reported`: the files that the learner has been told of, even if they've been answered since.
 pub type Refusals {
   pub readonly files: List<FileName>,
   turn: Size = 0,
@@ -26,6 +27,7 @@ pub type Refusals {
   pub readonly passed_over: Map<Text, Retry> = Map(),
   this_round: Set<Text> = Set(),
   refused_at: MonotonicTime? = none,
+  reported: Set<Text> = Set(),
 }
 
 pub fn Refusals.new(take files: List<FileName>) -> Refusals { Refusals { files } }
@@ -38,6 +40,7 @@ pub fn Refusals.keep_to(edit self, take files: List<FileName>) {
 
   kept = Set.of(files)
   @passed_over.retain((name, _) => kept.has(name))
+  @reported.retain(name => kept.has(name))
   if @suspect is some(name) and not kept.has(name) { @suspect = none }
   @files = files
   @turn = 0
@@ -127,6 +130,13 @@ pub fn Refusals.note_silence(edit self, name: FileName, now: MonotonicTime) -> B
   @this_round.add(name)
   @refused_at = now
   true
+}
+
+// Returns true just once for a file, so that the learner isn't told each time it's passed over.
+pub fn Refusals.take_first_report(edit self, name: Str) -> Bool {
+  is_first = not @reported.has(name)
+  @reported.add(name)
+  is_first
 }
 
 // A request for a piece of this file was answered, if only to say that there's no such file.

@@ -47,3 +47,11 @@ test "a round is in course order, and however slow it is, there's a pause before
 
   expect refusals.passed_over.get("a") == Retry { interval: 1, pieces_left: 1 }
 }
+
+test "a refusal is reported once, and again only if its file has been behind me" {
+  var refusals = Refusals(["a", "b"])
+  for name in ["a", "b"] { expect refusals.take_first_report(name) }
+  refusals.keep_to(["b"])
+  refusals.keep_to(["a", "b"])
+  expect refusals.take_first_report("a") and not refusals.take_first_report("b")
+}
