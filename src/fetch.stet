@@ -26,11 +26,12 @@ pub data Job {
   ignores_revisions: Bool,
 }
 
-// `followed` is the bookmark that `remainder` was worked out from. It's none while one is yet to be
-// followed.
+// - `followed`: the bookmark that `remainder` was worked out from.
+// - `is_look_due`: the needed files have to be looked over, even if the bookmark is the same.
 type Fetcher {
   job: Job,
-  followed: Saved? = none,
+  followed: Saved = :absent,
+  is_look_due: Bool = true,
   remainder: Remainder,
   stock: Stock = Stock {},
   fillings: Map<Text, Filling> = Map(),
@@ -101,11 +102,13 @@ pub fn run(take job: Job) -> Bool {
   fetcher.fetch_all()
 }
 
-// Reads the bookmark. If it's new, as it is at the start, this looks over the files that it calls
-// for. That can take minutes, so it's read again after each.
+// Reads the bookmark. If it's new, or a look is due, this looks over the files that it calls for.
+// That can take minutes, so it's read again after each.
 fn Fetcher.follow_bookmark(edit self) {
   claim identical(@job, old @job)
-  claim if succeeds { last bookmark.read(_) returned saved and @followed == saved }
+  claim if succeeds {
+    last bookmark.read(_) returned saved and @is_following(saved)
+  }
 
   // These are its share of the claims on `run`, whose proof is too large without them.
   spec shelf = old @job.shelf
@@ -117,14 +120,14 @@ fn Fetcher.follow_bookmark(edit self) {
   claim before io.rename_new(from, to, durable) { durable and shelf.is_onward_move(from, to) }
 
   var saved = bookmark.read(@job.shelf)
-  while @followed != saved {
+  while not @is_following(saved) {
     @move_to(saved)
     needed = @remainder.course.files()
     for name in needed {
       if @stock.files.has(name) { continue }
       @take_stock(name) catch io.Error(error) { @forgive(name, error) }
       saved = bookmark.read(@job.shelf)
-      if @followed != saved { break }
+      if not @is_following(saved) { break }
     }
 
     @agenda.keep_to(needed.filter(name => @stock.is_complete(name)))
@@ -133,14 +136,17 @@ fn Fetcher.follow_bookmark(edit self) {
   @report_minutes()
 }
 
+fn Fetcher.is_following(self, saved: Saved) -> Bool { @followed == saved and not @is_look_due }
+
 // Forgets all about the files that are behind the learner, who is free to change them.
 fn Fetcher.move_to(edit self, saved: Saved) {
-  claim identical(@job, old @job) and @followed == saved
+  claim identical(@job, old @job) and @is_following(saved)
   claim any Saved.remainder(given, course) returned remainder {
     given == saved and course == @job.course and remainder == @remainder
   }
 
   @followed = saved
+  @is_look_due = false
   @remainder = saved.remainder(@job.course)
   files = @remainder.course.files()
   needed = Set.of(files)
@@ -163,7 +169,7 @@ fn Fetcher.forgive(edit self, name: Str, error: io.Error) {
   }
 
   @forget(name)
-  @followed = none
+  @is_look_due = true
 }
 
 fn Fetcher.forget(edit self, name: Str) {
