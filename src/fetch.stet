@@ -26,6 +26,10 @@ pub data Job {
   ignores_revisions: Bool,
 }
 
+// A fetch is complete if it has all that isn't behind the learner, with no check still to make and
+// no file left for another time.
+pub type Outcome = complete | unfinished
+
 // - `followed`: the bookmark that `remainder` was worked out from.
 // - `is_look_due`: the needed files have to be looked over, even if the bookmark is the same.
 type Fetcher {
@@ -59,8 +63,7 @@ type Fetcher {
   // While revisions are ignored, no file is waiting for a check.
   claim every name: FileName { not (@job.ignores_revisions and @agenda.has_check(name)) }
 
-// Returns whether all is there that isn't behind the learner.
-pub fn run(take job: Job) -> Bool {
+pub fn run(take job: Job) -> Outcome {
   // Only working files are ever written, replaced or deleted. A finished one can only be moved, by
   // `rename_new`, which never replaces a file.
   claim before io.open_to_write(path, _, _) { job.shelf.is_working_file(path) }
@@ -208,24 +211,21 @@ fn Fetcher.wanted(self) -> FileName? {
   @refusals.next_file(@stock, @remainder.course.lessons, @setbacks.left_for_another_time)
 }
 
-fn Fetcher.fetch_all(edit self) -> Bool {
+fn Fetcher.fetch_all(edit self) -> Outcome {
   // Each piece that's asked for is of the file that's wanted just then.
   claim before Fetcher.attempt(fetcher, step) {
     if step is :piece(name) { fetcher.wanted() == name }
   }
 
-  claim if succeeds and result { @stock.has_all(@remainder.course.lessons) }
+  claim if succeeds and result is :complete { @stock.has_all(@remainder.course.lessons) }
 
   loop {
     @follow_bookmark()
     asked_at = Clock.monotonic()
     @refusals.note_time(asked_at)
     step = @agenda.next(@wanted()) else {
-      if @stock.next_file(@remainder.course.lessons, @setbacks.left_for_another_time) is none {
-        return @setbacks.left_for_another_time.is_empty()
-      }
-
-      if not pause() { return false }  // Only passed-over files are left.
+      if @outcome() is some(outcome) { return outcome }
+      if pause() is :stop { return :unfinished }  // Only passed-over files are left.
       continue
     }
 
@@ -236,37 +236,49 @@ fn Fetcher.fetch_all(edit self) -> Bool {
 
     if failure is some(:no_answer(reason)) {
       @follow_bookmark()  // A probe is a request too.
-      if not @handle_silence(step, reason, asked_at) { return @stop() }
-      continue
-    }
-
-    @silent_since = none
-    @agenda.note_answer(step)
-    if step is :piece(name) {
-      @refusals.note_answer(name)
-      if failure is none { @refusals.count_piece() }
-    }
-
-    if failure is some(:no_such_file) {
-      @setbacks.leave_for_another_time(step.file(), "the source doesn't have it")
+      if @handle_silence(step, reason, asked_at) is :stop { return @stop() }
+    } else {
+      @note_answer(step, failure)
     }
   }
 }
 
-// Returns whether nothing was left to do, since the bookmark has just moved past it.
-fn Fetcher.stop(edit self) -> Bool {
+// Returns none while there's a piece to ask for, or a check to make.
+fn Fetcher.outcome(self) -> Outcome? {
+  skipped = @setbacks.left_for_another_time
+  if not @agenda.is_empty() or @stock.next_file(@remainder.course.lessons, skipped) is not none {
+    return none
+  }
+
+  if skipped.is_empty() { :complete } else { :unfinished }
+}
+
+// Ends a fetch that can't go on. The bookmark may have just moved past all that was left to do.
+fn Fetcher.stop(edit self) -> Outcome {
   @follow_bookmark()
-  if @agenda.is_empty()
-      and @stock.next_file(@remainder.course.lessons, @setbacks.left_for_another_time) is none {
-    return @setbacks.left_for_another_time.is_empty()
-  }
-
+  if @outcome() is some(outcome) { return outcome }
   Log.line("stopping for now; the next fetch goes on from here")
-  false
+  :unfinished
 }
 
-// Tells a refusal from a tunnel, and pauses only for a tunnel. Returns false if it's time to stop.
-fn Fetcher.handle_silence(edit self, step: Step, reason: Str, asked_at: MonotonicTime) -> Bool {
+// The source has answered, if only to say that there's no such file.
+fn Fetcher.note_answer(edit self, step: Step, failure: source.Failure?) {
+  @silent_since = none
+  @agenda.note_answer(step)
+  if step is :piece(name) {
+    @refusals.note_answer(name)
+    if failure is none { @refusals.count_piece() }
+  }
+
+  if failure is some(:no_such_file) {
+    @setbacks.leave_for_another_time(step.file(), "the source doesn't have it")
+  }
+}
+
+type Next = go_on | stop
+
+// Tells a refusal from a tunnel, and pauses only for a tunnel.
+fn Fetcher.handle_silence(edit self, step: Step, reason: Str, asked_at: MonotonicTime) -> Next {
   proved require if @job.ignores_revisions { step is :piece(_) }
 
   // Whatever a probe is told, it changes nothing that's stored and doesn't renew the patience.
@@ -287,7 +299,10 @@ fn Fetcher.handle_silence(edit self, step: Step, reason: Str, asked_at: Monotoni
   claim before Source.ask(_, other, _, _) { (old @remainder).course.names(other) }
 
   // A refused file can't go ahead of the others again until they've had a piece.
-  claim if succeeds and result and step is :piece(name) and @remainder.course.names(name) {
+  claim if succeeds
+      and result is :go_on
+      and step is :piece(name)
+      and @remainder.course.names(name) {
     @refusals.passed_over.get(name)?.pieces_left != 0
   }
 
@@ -300,8 +315,8 @@ fn Fetcher.handle_silence(edit self, step: Step, reason: Str, asked_at: Monotoni
 
   since = @silent_since else asked_at
   @silent_since = since
-  if not @has_patience(since) { return false }
-  if not is_needed { return true }
+  if not @has_patience(since) { return :stop }
+  if not is_needed { return :go_on }
 
   :piece(name) = step else return pause()
   if @refusals.note_silence(name, Clock.monotonic()) {
@@ -309,15 +324,15 @@ fn Fetcher.handle_silence(edit self, step: Step, reason: Str, asked_at: Monotoni
       Log.line("{name}: passed over for now, since the source seems to refuse it: {reason}")
     }
 
-    return true
+    return :go_on
   }
 
   if @refusals.next_probe(name) is some(other) and @job.source.answers(other) {
     @refusals.note_answered_probe(name)
-    return true
+    return :go_on
   }
 
-  @has_patience(since) and pause()
+  if @has_patience(since) { pause() } else { :stop }
 }
 
 // The monotonic clock stops while the laptop sleeps, so that doesn't count.
@@ -326,7 +341,9 @@ fn Fetcher.has_patience(self, since: MonotonicTime) -> Bool {
 }
 
 // The pause doesn't grow, since the stretch between two tunnels may be short.
-fn pause() -> Bool { tasks.sleep(retry_pause) is :woke }
+fn pause() -> Next {
+  if tasks.sleep(retry_pause) is :woke { :go_on } else { :stop }
+}
 
 fn Fetcher.range_for(self, step: Step) -> Range {
   :piece(name) = step else return Range { start: 0, end: 0 }

@@ -91,7 +91,10 @@ fn run(command: Command) -> u8 {
         ignores_revisions: options.ignore_revisions,
       }
 
-      if fetch.run(job) { 0 } else { unfinished }
+      match fetch.run(job) {
+        :complete => 0
+        :unfinished => unfinished
+      }
     }
     :status(list, folder, options) => {
       listed = read_course(list.path())
