@@ -147,6 +147,8 @@ fn Fetcher.fetch_all(edit self) -> Outcome {
 
 // Returns none while there's a piece to ask for, or a check to make.
 fn Fetcher.outcome(self) -> Outcome? {
+  claim if result is some(:complete) { @stock.has_all(@remainder.course.lessons) }
+
   skipped = @setbacks.left_for_another_time
   if not @agenda.is_empty() or @stock.next_file(@remainder.course.lessons, skipped) is not none {
     return none
@@ -157,6 +159,8 @@ fn Fetcher.outcome(self) -> Outcome? {
 
 // Ends a fetch that can't go on. The bookmark may have just moved past all that was left to do.
 fn Fetcher.stop(edit self) -> Outcome {
+  claim if succeeds and result is :complete { @stock.has_all(@remainder.course.lessons) }
+
   @follow_bookmark()
   if @outcome() is some(outcome) { return outcome }
   Log.line("stopping for now; the next fetch goes on from here")
