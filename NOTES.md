@@ -88,8 +88,8 @@ These are the ones that neither SPEC.md nor README.md gives.
   - In partial/, it does so wherever it leads, if its file has a record. With no record, a fetch
     replaces it. One that comes in the instant after a fetch has looked for it is moved or removed
     in the file's place, but is never called ready.
-  - In finished/, it does so only if it leads out of there, and its file has a record and no partial
-    file. One whose file has no record stops nothing, and is set aside.
+  - In finished/, it does so if it leads out of there, and its file has a record and no partial
+    file. One whose file has no record, or is being filled, stops nothing, and is set aside.
   - In records/, it does so if it leads out of there. Any other is set aside rather than replaced.
 - A file is set aside under the first number that's free, or is a folder without that name in it. A
   number that's taken by anything else, even by a symbolic link, is skipped and left as it is.
